@@ -1,5 +1,9 @@
-// The allocator. A Pool hands out unbroken ranges of user IDs.
+// The allocator. A Pool hands out unbroken ranges of user IDs, and quarantines those that come
+// back.
+//
+// It reads no file and no clock. A call whose answer depends on the time is given it as `now`.
 
+import time
 import ./gaps
 import ./ids { Count, Range }
 
@@ -11,16 +15,194 @@ fn is_valid_name(name: Str) -> Bool {
     and name.char_list().all(c => c != ':' and not c.is_space() and not c.is_unsafe_to_print())
 }
 
-pub type Status = reserved | leased(Tenant)
+pub type WaitingPeriod = time.Seconds where it >= 0s, "can't be negative"
+
+// `is_confirmed` says whether the administrator has confirmed that the tenant's files are gone.
+pub data Quarantine { tenant: Tenant, released_at: Moment, is_confirmed: Bool }
+
+pub type Status = reserved | leased(Tenant) | quarantined(Quarantine)
 
 // A range that isn't simply free, and the reason why.
 pub data Block { range: Range, status: Status }
 
-// Free space isn't stored. It's whatever the blocks leave, so it never has to be merged.
-pub type Pool { pub readonly bounds: Range, pub readonly blocks: List<Block> }
+// Free space isn't stored. It's whatever the blocks in force leave, so a range merges with its free
+// neighbors at the moment that its quarantine ends. Its block is dropped when one is next added.
+pub type Pool {
+  pub readonly bounds: Range,
+  pub readonly waiting_period: WaitingPeriod,
+  pub readonly blocks: List<Block>,
+}
   claim is_sound(@bounds, @blocks)
-  claim every method { @bounds == old @bounds }
+  claim every method {
+    @bounds == old @bounds and @waiting_period == old @waiting_period
+  }
 
+// Why a request was refused. A refused request leaves the pool as it was.
+pub type Refusal =
+  | no_room               // No gap would be large enough, even if every quarantine ended.
+  | room_is_quarantined   // No gap is large enough, but one would be with the quarantined space.
+  | already_holds(Range)  // The tenant has this range, and can't have a second.
+  | in_use(Block)         // A reservation would overlap this lease or quarantine.
+  | holds_nothing         // The tenant has no range to release.
+  | not_in_quarantine     // The tenant has no such range to confirm.
+
+pub fn Pool.new(bounds: Range, waiting_period: WaitingPeriod) -> Pool {
+  claim result.bounds == bounds and result.waiting_period == waiting_period
+  claim result.blocks.is_empty()
+
+  Pool { bounds, waiting_period, blocks: [] }
+}
+
+// Keeps a range from ever being allocated. It may overlap other reservations, or leave the pool.
+pub fn Pool.reserve(edit self, range: Range, now: Moment) fails Refusal {
+  claim fails == any block in old @blocks {
+    block.status is not :reserved
+      and block.range.overlaps(range)
+      and not is_reusable(block, @waiting_period, now)
+  }
+
+  claim if fails { identical(self, old self) }
+  claim if succeeds {
+    adds(old self, self, Block { range, status: :reserved }, now)
+  }
+
+  var blocks = @blocks_in_force(now)
+  for block in blocks {
+    if block.status is not :reserved and block.range.overlaps(range) { fail :in_use(block) }
+  }
+
+  reservation = Block { range, status: :reserved }
+  if not blocks.has(reservation) { insert_in_order(edit blocks, reservation) }
+  @blocks = blocks
+}
+
+// Leases the lowest unbroken range of `count` free IDs to a tenant that doesn't hold one yet.
+pub fn Pool.allocate(edit self, tenant: Tenant, count: Count, now: Moment) -> Range fails Refusal {
+  spec is_new = (old self).range_of(tenant) is none
+  spec fits_now = any range: Range { range.size() == count and is_free(old self, range, now) }
+  spec fits_later = any range: Range {
+    range.size() == count and is_free_or_quarantined(old self, range)
+  }
+
+  claim succeeds == (is_new and fits_now)
+  claim (fails :room_is_quarantined) == (is_new and not fits_now and fits_later)
+  claim (fails :no_room) == (is_new and not fits_later)
+  claim if fails { identical(self, old self) }
+  claim if succeeds { result.size() == count and is_free(old self, result, now) }
+  claim if succeeds {
+    adds(old self, self, Block { range: result, status: :leased(tenant) }, now)
+  }
+
+  if @range_of(tenant) is some(held) { fail :already_holds(held) }
+
+  var blocks = @blocks_in_force(now)
+  range = first_fit(@bounds, blocks, count) else {
+    without_quarantine = @blocks.filter(block => block.status is not :quarantined(_))
+    if first_fit(@bounds, without_quarantine, count) is none { fail :no_room }
+    fail :room_is_quarantined
+  }
+
+  insert_in_order(edit blocks, Block { range, status: :leased(tenant) })
+  @blocks = blocks
+  range
+}
+
+// Ends a tenant's lease, and puts its range in quarantine.
+pub fn Pool.release(edit self, tenant: Tenant, now: Moment) -> Range fails Refusal {
+  claim succeeds == any block in old @blocks { block.status == :leased(tenant) }
+  claim if fails { identical(self, old self) }
+  claim if succeeds {
+    (old self).range_of(tenant) == result and @range_of(tenant) is none
+  }
+
+  claim if succeeds {
+    @blocks == (old @blocks).map(block => if block.status == :leased(tenant) {
+      Block {
+        ..block,
+        status: :quarantined(Quarantine { tenant, released_at: now, is_confirmed: false }),
+      }
+    } else {
+      block
+    })
+  }
+
+  at = @blocks.find_where(block => block.is_leased_to(tenant)) else fail :holds_nothing
+  @blocks[at].status = :quarantined(Quarantine { tenant, released_at: now, is_confirmed: false })
+  @blocks[at].range
+}
+
+// Records the administrator's word that the files in a released range are gone. It takes the tenant
+// too, so that a confirmation that's repeated late can't clear the same IDs for a later tenant.
+pub fn Pool.confirm(edit self, tenant: Tenant, range: Range) fails Refusal {
+  claim succeeds == any block in old @blocks {
+    block.range == range and block.status is :quarantined(held) and held.tenant == tenant
+  }
+
+  claim if fails { identical(self, old self) }
+  claim if succeeds {
+    @blocks
+      == (old @blocks).map(block => if block.range == range and block.status is :quarantined(held) {
+        Block { range, status: :quarantined(Quarantine { ..held, is_confirmed: true }) }
+      } else {
+        block
+      })
+  }
+
+  at = @blocks.find_where(block => block.range == range) else fail :not_in_quarantine
+  :quarantined(held) = @blocks[at].status else fail :not_in_quarantine
+  if held.tenant != tenant { fail :not_in_quarantine }
+  @blocks[at].status = :quarantined(Quarantine { ..held, is_confirmed: true })
+}
+
+// Returns the range that a tenant holds now.
+pub fn Pool.range_of(self, tenant: Tenant) -> Range? {
+  claim every range: Range {
+    (result == range) == @blocks.has(Block { range, status: :leased(tenant) })
+  }
+
+  @blocks.first_where(block => block.is_leased_to(tenant))?.range
+}
+
+// Returns the reservations, the leases and the quarantines that haven't ended, lowest first.
+pub fn Pool.blocks_in_force(self, now: Moment) -> List<Block> {
+  claim result == @blocks.filter(block => not is_reusable(block, @waiting_period, now))
+  claim is_sound(@bounds, result)
+
+  @blocks.filter(block => match block.status {
+    :reserved | :leased(_) => true
+    :quarantined(held) => not held.is_confirmed or @is_waiting(held, now)
+  })
+}
+
+// This subtracts the times, since adding a long period to one would be clamped, and so end early.
+pub fn Pool.is_waiting(self, held: Quarantine, now: Moment) -> Bool {
+  now - held.released_at < @waiting_period
+}
+
+fn Block.is_leased_to(self, tenant: Str) -> Bool { @status is :leased(holder) and holder == tenant }
+
+fn first_fit(bounds: Range, blocks: [Block], count: Count) -> Range? {
+  proved require is_sound(bounds, blocks)
+
+  claim if result is some(range) {
+    range.size() == count and is_clear(range, bounds, blocks)
+  } else {
+    every range: Range { range.size() != count or not is_clear(range, bounds, blocks) }
+  }
+
+  taken = blocks.map(block => block.range)
+  gap = try gaps.find(bounds, taken).first_where(gap => gap.size() >= count)
+  Range { first: gap.first, last: gap.first + count - 1 }
+}
+
+fn insert_in_order(edit blocks: List<Block>, take block: Block) {
+  at = blocks.partition_point(other => other.range.first <= block.range.first)
+  blocks.insert(at, block)
+}
+
+// The rest of this file defines the terms that the claims use.
+
+// The blocks are in order and don't clash, and only reservations reach outside the pool.
 pub spec fn is_sound(bounds: Range, blocks: [Block]) -> Bool {
   (every block in blocks { block.status is :reserved or bounds.contains(block.range) })
     and every j in 0..blocks.size {
@@ -36,93 +218,34 @@ spec fn can_coexist(a: Block, b: Block) -> Bool {
     or (not a.range.overlaps(b.range) and not (a.status is :leased(_) and a.status == b.status))
 }
 
-pub spec fn is_clear(range: Range, bounds: Range, blocks: [Block]) -> Bool {
+// The block was released, its files are confirmed gone, and the whole waiting period has passed.
+pub spec fn is_reusable(block: Block, waiting_period: Duration, now: Moment) -> Bool {
+  block.status is :quarantined(held)
+    and held.is_confirmed
+    and now.micros() >= held.released_at.micros() + waiting_period.micros()
+}
+
+pub spec fn is_free(pool: Pool, range: Range, now: Moment) -> Bool {
+  pool.bounds.contains(range) and every block in pool.blocks {
+    not block.range.overlaps(range) or is_reusable(block, pool.waiting_period, now)
+  }
+}
+
+spec fn is_free_or_quarantined(pool: Pool, range: Range) -> Bool {
+  pool.bounds.contains(range) and every block in pool.blocks {
+    not block.range.overlaps(range) or block.status is :quarantined(_)
+  }
+}
+
+spec fn is_clear(range: Range, bounds: Range, blocks: [Block]) -> Bool {
   bounds.contains(range) and every block in blocks { not block.range.overlaps(range) }
 }
 
-pub spec fn has_room(bounds: Range, blocks: [Block], count: Int) -> Bool {
-  any range: Range { range.size() == count and is_clear(range, bounds, blocks) }
-}
-
-spec fn adds(before: [Block], after: [Block], added: Block) -> Bool {
-  every block: Block { after.has(block) == (block == added or before.has(block)) }
-}
-
-// Why a request was refused. A refused request leaves the pool as it was.
-pub type Refusal = no_room | already_holds(Range) | in_use(Block)
-
-pub fn Pool.new(bounds: Range) -> Pool {
-  claim result.bounds == bounds and result.blocks.is_empty()
-
-  Pool { bounds, blocks: [] }
-}
-
-// Keeps a range from ever being allocated. It may overlap other reservations, or leave the pool.
-pub fn Pool.reserve(edit self, range: Range) fails Refusal {
-  claim fails == any block in old @blocks {
-    block.status is not :reserved and block.range.overlaps(range)
+// The pool gains this block, and loses none but those whose quarantine has ended.
+spec fn adds(before: Pool, after: Pool, added: Block, now: Moment) -> Bool {
+  every block: Block {
+    after.blocks.has(block)
+      == (block == added
+        or (before.blocks.has(block) and not is_reusable(block, before.waiting_period, now)))
   }
-
-  claim if fails { identical(self, old self) }
-  claim if succeeds {
-    adds(old @blocks, @blocks, Block { range, status: :reserved })
-  }
-
-  if @blocks.first_where(block => block.status is not :reserved and block.range.overlaps(range))
-      is some(block) {
-    fail :in_use(block)
-  }
-
-  reservation = Block { range, status: :reserved }
-  if not @blocks.has(reservation) { insert_in_order(edit @blocks, reservation) }
-}
-
-// Leases the lowest unbroken range of `count` free IDs to a tenant that doesn't hold one yet.
-pub fn Pool.allocate(edit self, tenant: Tenant, count: Count) -> Range fails Refusal {
-  claim if succeeds {
-    result.size() == count and is_clear(result, @bounds, old @blocks)
-  }
-
-  claim if succeeds {
-    adds(old @blocks, @blocks, Block { range: result, status: :leased(tenant) })
-  }
-
-  claim if fails { identical(self, old self) }
-  claim (fails :already_holds(_)) == any block in old @blocks { block.status == :leased(tenant) }
-  claim (fails :no_room)
-    == ((old self).range_of(tenant) is none and not has_room(@bounds, old @blocks, count))
-  claim never fails :in_use(_)
-
-  if @range_of(tenant) is some(held) { fail :already_holds(held) }
-  range = first_fit(@bounds, @blocks, count) else fail :no_room
-  insert_in_order(edit @blocks, Block { range, status: :leased(tenant) })
-  range
-}
-
-// Returns the range that a tenant holds now.
-pub fn Pool.range_of(self, tenant: Str) -> Range? {
-  @blocks.first_where(block => block.is_leased_to(tenant))?.range
-}
-
-pub fn Block.is_leased_to(self, tenant: Str) -> Bool {
-  @status is :leased(holder) and holder == tenant
-}
-
-fn first_fit(bounds: Range, blocks: [Block], count: Count) -> Range? {
-  proved require is_sound(bounds, blocks)
-
-  claim if result is some(range) {
-    range.size() == count and is_clear(range, bounds, blocks)
-  } else {
-    not has_room(bounds, blocks, count)
-  }
-
-  gap = try gaps.find(bounds, blocks.map(block => block.range))
-    .first_where(gap => gap.size() >= count)
-  Range { first: gap.first, last: gap.first + count - 1 }
-}
-
-fn insert_in_order(edit blocks: List<Block>, take block: Block) {
-  at = blocks.partition_point(other => other.range.first <= block.range.first)
-  blocks.insert(at, block)
 }

@@ -1,50 +1,128 @@
 import ./helpers { span }
 
+const start = Moment.from_seconds(1_800_000_000)
+
 test "tenants get the lowest free IDs, side by side" {
-  var pool = Pool.new(span(100, 199))
-  expect pool.allocate("web", 10) == span(100, 109)
-  expect pool.allocate("db", 90) == span(110, 199)
-  expect pool.allocate("mail", 1) fails :no_room
+  var pool = Pool.new(span(100, 199), 1h)
+  expect pool.allocate("web", 10, start) == span(100, 109)
+  expect pool.allocate("db", 90, start) == span(110, 199)
+  expect pool.allocate("mail", 1, start) fails :no_room
   expect pool.range_of("web") == span(100, 109)
   expect pool.range_of("mail") is none
 }
 
 test "a range goes around reservations, and is never split" {
-  var pool = Pool.new(span(100, 199))
+  var pool = Pool.new(span(100, 199), 1h)
   for range in [span(150, 250), span(0, 104), span(120, 129), span(125, 126)] {
-    pool.reserve(range)
+    pool.reserve(range, start)
   }
 
-  expect pool.allocate("web", 21) fails :no_room
-  expect pool.allocate("web", 20) == span(130, 149)
-  expect pool.allocate("db", 15) == span(105, 119)
+  expect pool.allocate("web", 21, start) fails :no_room
+  expect pool.allocate("web", 20, start) == span(130, 149)
+  expect pool.allocate("db", 15, start) == span(105, 119)
 }
 
 test "a tenant holds one range at a time" {
-  var pool = Pool.new(span(100, 199))
-  _ = pool.allocate("web", 10)
-  expect pool.allocate("web", each(10, 20)) fails :already_holds(Range { first: 100, last: 109 })
+  var pool = Pool.new(span(100, 199), 1h)
+  _ = pool.allocate("web", 10, start)
+  expect pool.allocate("web", each(10, 20), start) fails :already_holds(Range {
+    first: 100,
+    last: 109,
+  })
 }
 
 test "a tenant's IDs can't be reserved" {
-  var pool = Pool.new(span(100, 199))
-  _ = pool.allocate("web", 10)
-  expect pool.reserve(span(109, 120)) fails :in_use(_)
-  pool.reserve(span(110, 120))
+  var pool = Pool.new(span(100, 199), 1h)
+  _ = pool.allocate("web", 10, start)
+  expect pool.reserve(span(109, 120), start) fails :in_use(_)
+  pool.reserve(span(110, 120), start)
 }
 
 test "reserving the same range again changes nothing" {
-  var pool = Pool.new(span(100, 199))
-  for _ in 0..2 { pool.reserve(span(110, 120)) }
+  var pool = Pool.new(span(100, 199), 1h)
+  for _ in 0..2 { pool.reserve(span(110, 120), start) }
   expect pool.blocks.size == 1
 }
 
 test "one tenant can hold every ID that there is" {
-  var pool = Pool.new(span(0, ids.max_id))
-  expect pool.allocate("web", ids.max_id + 1) == span(0, ids.max_id)
+  var pool = Pool.new(span(0, ids.max_id), 1h)
+  expect pool.allocate("web", ids.max_id + 1, start) == span(0, ids.max_id)
 }
 
 test "a name is one field of one line" {
   expect is_valid_name(each("web", "db-1.eu_west", "café"))
   expect not is_valid_name(each("", "a b", "a:b", "a\nb", "a\tb", "\u{1b}[2J"))
+}
+
+// Returns a pool of 100-129 in which web has just released 110-119, with free IDs on both sides.
+fn pool_with_quarantine(waiting_period: WaitingPeriod = 1h) -> Pool {
+  var pool = Pool.new(span(100, 129), waiting_period)
+  pool.blocks.push(Block { range: span(110, 119), status: :leased("web") })
+  expect pool.release("web", start) == span(110, 119)
+  pool
+}
+
+test "waiting alone doesn't end a quarantine" {
+  var pool = pool_with_quarantine()
+  expect pool.allocate("db", 11, start + 1_000_000h) fails :room_is_quarantined
+  pool.confirm("web", span(110, 119))
+  expect pool.allocate("db", 30, start + 1_000_000h) == span(100, 129)
+}
+
+test "a confirmed range waits out the whole period, and then merges with both neighbors" {
+  var pool = pool_with_quarantine()
+  pool.confirm("web", span(110, 119))
+  expect pool.allocate("db", 11, start + 1h - 1us) fails :room_is_quarantined
+  expect pool.allocate("db", 30, start + 1h) == span(100, 129)
+}
+
+test "a refusal says whether quarantined space would have made it fit" {
+  var pool = pool_with_quarantine()
+  expect pool.allocate("db", 30, start) fails :room_is_quarantined
+  expect pool.allocate("db", 31, start) fails :no_room
+  pool.reserve(span(120, 120), start)
+  expect pool.allocate("db", 20, start) fails :room_is_quarantined
+  expect pool.allocate("db", 21, start) fails :no_room
+}
+
+test "a tenant that comes back doesn't get its old range" {
+  var pool = pool_with_quarantine()
+  expect pool.allocate("web", 10, start) == span(100, 109)
+  _ = pool.release("web", start)
+  expect pool.allocate("web", 10, start) == span(120, 129)
+}
+
+test "a clock that goes back doesn't end a quarantine" {
+  var pool = pool_with_quarantine(each(0s, 1h))
+  pool.confirm("web", span(110, 119))
+  expect pool.allocate("db", 11, start - 2h) fails :room_is_quarantined
+}
+
+test "a period that runs past the last possible time never ends" {
+  forever_long = Duration.from_seconds(Int.max_value())
+  var pool = pool_with_quarantine(forever_long)
+  pool.confirm("web", span(110, 119))
+  expect pool.allocate("db", 11, start + forever_long) fails :room_is_quarantined
+}
+
+test "a confirmation has to name the tenant and the exact range that it released" {
+  var pool = pool_with_quarantine()
+  expect pool.confirm("db", span(110, 119)) fails :not_in_quarantine
+  expect pool.confirm("web", each(span(110, 118), span(100, 129))) fails :not_in_quarantine
+  held = pool.allocate("db", 5, start)
+  expect pool.confirm("db", held) fails :not_in_quarantine
+}
+
+test "a second release doesn't restart the wait" {
+  var pool = pool_with_quarantine()
+  expect pool.release("web", start + 1h) fails :holds_nothing
+  expect pool.blocks == pool_with_quarantine().blocks
+}
+
+test "quarantined IDs can't be reserved until the quarantine ends" {
+  var pool = pool_with_quarantine()
+  pool.confirm("web", span(110, 119))
+  expect pool.reserve(span(119, 125), start) fails :in_use(_)
+  pool.reserve(span(119, 125), start + 1h)
+  expect pool.allocate("db", 19, start + 1h) == span(100, 118)
 }
