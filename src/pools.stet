@@ -174,6 +174,18 @@ pub fn Pool.blocks_in_force(self, now: Moment) -> List<Block> {
   })
 }
 
+// Returns the gaps that can be allocated from now, lowest first, each as long as it can be.
+pub fn Pool.free_ranges(self, now: Moment) -> List<Range> {
+  claim every gap in result { is_free(self, gap, now) }
+  claim every range: Range {
+    if is_free(self, range, now) {
+      any gap in result { gap.contains(range) }
+    }
+  }
+
+  gaps.find(@bounds, @blocks_in_force(now).map(block => block.range))
+}
+
 // This subtracts the times, since adding a long period to one would be clamped, and so end early.
 pub fn Pool.is_waiting(self, held: Quarantine, now: Moment) -> Bool {
   now - held.released_at < @waiting_period
