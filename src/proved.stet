@@ -1,0 +1,122 @@
+// The harms that must never happen, whatever requests follow one another and whatever the clock
+// says. Nothing calls these functions. They make the real calls, so that their claims can be
+// proved.
+
+import ./ids { Count, Id, Range }
+import ./pools { Block, Pool, Tenant }
+
+pub type Action =
+  | reserve(Range)
+  | allocate(Tenant, Count)
+  | release(Tenant)
+  | confirm(Tenant, Range)
+
+pub data Request { action: Action, at: Moment }
+
+// No ID belongs to two tenants.
+pub proof fn tenants_share_no_id(pool: Pool, one: Tenant, other: Tenant, id: Id) {
+  claim if pool.range_of(one) is some(mine) and pool.range_of(other) is some(theirs) {
+    one == other or not (mine.has(id) and theirs.has(id))
+  }
+}
+
+// Once an ID is reserved, nobody is ever given it.
+pub fn reserved_id_is_never_given(
+  take pool: Pool,
+  range: Range,
+  now: Moment,
+  later: [Request],
+  id: Id,
+) -> Bool {
+  require range.has(id)
+
+  claim result
+
+  pool.reserve(range, now) catch _ { return true }
+  for request in later {
+    invariant pool.blocks.has(Block { range, status: :reserved })
+
+    if gives_out(edit pool, request, id) { return false }
+  }
+
+  true
+}
+
+// A tenant keeps its range until that tenant is released.
+pub fn lease_lasts(take pool: Pool, tenant: Tenant, later: [Request], id: Id) -> Bool {
+  require every request in later { request.action != :release(tenant) }
+
+  claim result
+
+  range = pool.range_of(tenant) else return true
+  for request in later {
+    invariant pool.blocks.has(Block { range, status: :leased(tenant) })
+
+    if gives_out(edit pool, request, id) and range.has(id) { return false }
+  }
+
+  pool.range_of(tenant) == range
+}
+
+// Nobody inherits a released ID, however long they wait, unless its range is confirmed.
+pub fn unconfirmed_id_is_never_given(
+  take pool: Pool,
+  tenant: Tenant,
+  now: Moment,
+  later: [Request],
+  id: Id,
+) -> Bool {
+  claim result
+
+  range = pool.release(tenant, now) catch _ { return true }
+  for request in later {
+    invariant pool.blocks.has(released(tenant, range, now, is_confirmed: false))
+
+    if request.action == :confirm(tenant, range) { break }
+    if gives_out(edit pool, request, id) and range.has(id) { return false }
+  }
+
+  true
+}
+
+// Nobody inherits a released ID during the waiting period, whatever is confirmed.
+pub fn waiting_id_is_never_given(
+  take pool: Pool,
+  tenant: Tenant,
+  now: Moment,
+  later: [Request],
+  id: Id,
+) -> Bool {
+  require every request in later { request.at < now + pool.waiting_period }
+
+  claim result
+
+  range = pool.release(tenant, now) catch _ { return true }
+  for request in later {
+    invariant pool.waiting_period == (old pool).waiting_period
+    invariant pool.blocks.has(released(tenant, range, now, is_confirmed: false))
+      or pool.blocks.has(released(tenant, range, now, is_confirmed: true))
+
+    if gives_out(edit pool, request, id) and range.has(id) { return false }
+  }
+
+  true
+}
+
+spec fn released(tenant: Tenant, range: Range, at: Moment, is_confirmed: Bool) -> Block {
+  Block { range, status: :quarantined(pools.Quarantine { tenant, released_at: at, is_confirmed }) }
+}
+
+// Makes a request, which may be refused, and returns true if it gave this ID to a tenant.
+fn gives_out(edit pool: Pool, request: Request, id: Id) -> Bool {
+  {
+    match request.action {
+      :allocate(tenant, count) => return pool.allocate(tenant, count, request.at).has(id)
+      :reserve(range) => pool.reserve(range, request.at)
+      :release(tenant) => _ = pool.release(tenant, request.at)
+      :confirm(tenant, range) => pool.confirm(tenant, range)
+    }
+  } catch _ {}
+
+  false
+}
