@@ -53,6 +53,57 @@ pub fn Pool.new(bounds: Range, waiting_period: WaitingPeriod) -> Pool {
   Pool { bounds, waiting_period, blocks: [] }
 }
 
+// Rebuilds a pool from its fields, such as ones that were saved. Returns none if they break a rule.
+pub fn Pool.restore(
+  bounds: Range,
+  waiting_period: WaitingPeriod,
+  take blocks: List<Block>,
+) -> Pool? {
+  claim (result is not none) == is_sound(bounds, old blocks)
+  claim if result is some(pool) {
+    pool.bounds == bounds and pool.waiting_period == waiting_period and pool.blocks == old blocks
+  }
+
+  // These are the lowest IDs above every reservation so far, and above every other block so far.
+  var past_reserved = 0, past_others = 0
+  var holders = Set<Tenant>()
+  for at, block in blocks {
+    invariant is_sound(bounds, blocks[..at])
+    invariant every seen in blocks[..at] {
+      seen.range.last < if seen.status is :reserved { past_reserved } else { past_others }
+    }
+
+    invariant past_reserved == 0 or any seen in blocks[..at] {
+      seen.status is :reserved and seen.range.last + 1 == past_reserved
+    }
+
+    invariant past_others == 0 or any seen in blocks[..at] {
+      seen.status is not :reserved and seen.range.last + 1 == past_others
+    }
+
+    invariant every tenant: Tenant {
+      holders.has(tenant) == any seen in blocks[..at] { seen.status == :leased(tenant) }
+    }
+
+    range = block.range
+    if at > 0 and range.first < blocks[at - 1].range.first { return none }
+    if range.first < past_others { return none }
+    if block.status is :reserved {
+      past_reserved = max(past_reserved, range.last + 1)
+    } else {
+      if range.first < past_reserved or not bounds.contains(range) { return none }
+      past_others = range.last + 1
+    }
+
+    if block.status is :leased(tenant) {
+      if holders.has(tenant) { return none }
+      holders.add(tenant)
+    }
+  }
+
+  Pool { bounds, waiting_period, blocks }
+}
+
 // Keeps a range from ever being allocated. It may overlap other reservations, or leave the pool.
 pub fn Pool.reserve(edit self, range: Range, now: Moment) fails Refusal {
   claim fails == any block in old @blocks {
@@ -187,7 +238,7 @@ pub fn Pool.free_ranges(self, now: Moment) -> List<Range> {
 }
 
 // This subtracts the times, since adding a long period to one would be clamped, and so end early.
-pub fn Pool.is_waiting(self, held: Quarantine, now: Moment) -> Bool {
+fn Pool.is_waiting(self, held: Quarantine, now: Moment) -> Bool {
   now - held.released_at < @waiting_period
 }
 

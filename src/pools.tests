@@ -126,3 +126,21 @@ test "quarantined IDs can't be reserved until the quarantine ends" {
   pool.reserve(span(119, 125), start + 1h)
   expect pool.allocate("db", 19, start + 1h) == span(100, 118)
 }
+
+test "blocks that break a rule aren't restored" {
+  web = Block { range: span(110, 119), status: :leased("web") }
+  blocks: List<Block> = each(
+    [web, Block { range: span(119, 120), status: :leased("db") }],
+    [web, Block { range: span(119, 120), status: :reserved }],
+    [
+      Block { range: span(0, 110), status: :reserved },
+      Block { range: span(1, 2), status: :reserved },
+      web,
+    ],
+    [web, Block { range: span(120, 129), status: :leased("web") }],
+    [web, Block { range: span(100, 101), status: :leased("db") }],
+    [web, Block { range: span(120, 130), status: :leased("db") }],
+  )
+  expect Pool.restore(span(100, 129), 1h, [web]) is not none
+  expect Pool.restore(span(100, 129), 1h, blocks) is none
+}

@@ -1,0 +1,53 @@
+// Keeps a Pool in a JSON file. Every write is all or nothing, and is durable when it returns.
+
+import io
+import json { Json }
+import ./ids { Range }
+import ./pools { Block, Pool, Refusal, WaitingPeriod }
+
+// No field has a default, since a file that lost its blocks would then look like an empty pool.
+data SavedPool { bounds: Range, waiting_period: WaitingPeriod, blocks: List<Block> }
+
+SavedPool is Json {
+  is_saved = true
+  waiting_period as "waiting_seconds"
+}
+
+// The file doesn't hold a pool. It's left as it is, since starting afresh would give out live IDs.
+pub data Damaged { reason: Text }
+
+// Saves a new pool. Fails with `:exists` if the file is already there.
+pub fn create(path: Path, pool: Pool) { io.save_new(path, encode(pool)) }
+
+pub fn load(path: Path) -> Pool { decode(io.read(path)) }
+
+// Loads the pool, lets `change` edit it, and saves it, while other updates of the file wait. If
+// `change` fails, nothing is written. It's given the time when its turn came, so that a wait for
+// the file doesn't count toward a quarantine.
+pub fn update<T: Owned>(path: Path, change: pure fn(edit Pool, Moment) -> T fails Refusal) -> T {
+  var answer: T? = none
+  io.update(path, contents => {
+    var pool = decode(contents else fail io.error(path, :missing))
+    answer = change(edit pool, Clock.now())
+    encode(pool).into_bytes()
+  })
+
+  answer else panic("io.update returned without calling its closure")
+}
+
+fn encode(pool: Pool) -> Text {
+  saved = SavedPool {
+    bounds: pool.bounds,
+    waiting_period: pool.waiting_period,
+    blocks: pool.blocks,
+  }
+
+  json.pretty(json.encode(saved)) + "\n"
+}
+
+fn decode(contents: [u8]) -> Pool {
+  saved = json.decode_saved<SavedPool>(contents) catch e { fail Damaged { reason: "{e}" } }
+  Pool.restore(saved.bounds, saved.waiting_period, saved.blocks) else fail Damaged {
+    reason: "its ranges overlap, are out of order, leave the pool or repeat a tenant",
+  }
+}

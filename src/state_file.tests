@@ -1,0 +1,90 @@
+import system { FakeDisk }
+import ./helpers { span }
+
+with Fs, Disk, FileInfo, FileControl = FakeDisk.new()
+
+// This is the format that's already on users' disks, with one block of each kind.
+const sample = """
+  \{
+    "bounds": "100-199",
+    "waiting_seconds": 3600,
+    "blocks": [
+      \{ "range": "90-109", "status": "reserved" },
+      \{ "range": "110-119", "status": \{ "leased": "web" } },
+      \{ "range": "120-129", "status": \{ "quarantined":
+        \{ "tenant": "db", "released_at": "1970-01-01T00:00:01.000002Z", "is_confirmed": false } } }
+    ]
+  }
+  """
+
+test "the saved format is read" {
+  pool = decode(sample)
+  held = pools.Quarantine {
+    tenant: "db",
+    released_at: Moment.epoch() + 1s + 2us,
+    is_confirmed: false,
+  }
+
+  expect pool.bounds == span(100, 199) and pool.waiting_period == 1h
+  expect pool.blocks == [
+    Block { range: span(90, 109), status: :reserved },
+    Block { range: span(110, 119), status: :leased("web") },
+    Block { range: span(120, 129), status: :quarantined(held) },
+  ]
+}
+
+test "a pool reads back exactly" (waiting_period: WaitingPeriod, candidates: List<Block>) {
+  var pool = Pool.new(span(0, ids.max_id), waiting_period)
+  for block in candidates {
+    blocks = (pool.blocks + [block]).sorted_by(each_block => each_block.range.first)
+    if Pool.restore(pool.bounds, waiting_period, blocks) is some(larger) { pool = larger }
+  }
+
+  expect decode(encode(pool)) == pool
+}
+
+test "a file that's cut short is refused" {
+  expect decode(sample.bytes[..each(0..sample.size)]) fails Damaged { .. }
+}
+
+test "a file that breaks a rule is refused, and left as it is" {
+  (good, bad) = each(
+    ("110-119", "109-119"),
+    ("110-119", "119-110"),
+    ("120-129", "120-200"),
+    ("3600", "-1"),
+    ("web", "w b"),
+    ("blocks", "ranges"),
+    (`, "is_confirmed": false`, ""),
+  )
+  damaged = sample.replace(good, bad)
+  io.save("state", damaged)
+  expect update("state", (edit pool, now) => pool.reserve(span(1, 2), now)) fails Damaged { .. }
+  expect io.read_text("state") == damaged
+}
+
+test "an update is saved, and a refused one isn't" {
+  create("state", Pool.new(span(100, 199), 1h))
+  update("state", (edit pool, now) => _ = pool.allocate("web", 10, now))
+  expect update("state", (edit pool, now) => {
+    _ = pool.allocate("db", 10, now)
+    _ = pool.allocate("mail", 100, now)
+  }) fails Refusal.no_room
+
+  expect load("state").blocks == [Block { range: span(100, 109), status: :leased("web") }]
+}
+
+test "a missing file isn't taken for an empty pool" {
+  expect update("state", (edit pool, now) => pool.reserve(span(1, 2), now)) fails io.Error {
+    reason: :missing,
+    ..,
+  }
+
+  expect not io.exists("state")
+}
+
+test "a new pool never replaces a file" {
+  io.save("state", sample)
+  expect create("state", Pool.new(span(0, 9), 1h)) fails io.Error { reason: :exists, .. }
+  expect io.read_text("state") == sample
+}
