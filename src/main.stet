@@ -1,1 +1,98 @@
-fn main() {}
+// The subids command, which drives a pool that's kept in a state file.
+
+import cli
+import io
+import system
+import ./ids { Count, Range }
+import ./listing
+import ./pools { Pool, Refusal, Tenant, WaitingPeriod }
+import ./state_file { Damaged }
+
+// Allocates ranges of subordinate user IDs, and quarantines the ones that are released.
+data Options {
+  state: cli.File,  // the file that keeps the pool between runs
+  command: Command,
+}
+
+type Command =
+  | init(pool: Range, Init)  // create a pool of the IDs FIRST-LAST
+  | reserve(range: Range)  // keep the IDs FIRST-LAST from ever being allocated
+  | allocate(tenant: Tenant, count: Count)  // lease a range, and print it as TENANT:FIRST:COUNT
+  | release(tenant: Tenant)  // put a tenant's range in quarantine, and print it as FIRST-LAST
+  | confirm(tenant: Tenant, range: Range)  // confirm that the files in a released range are gone
+  | list  // print every range, with its size and status
+
+data Init {
+  wait: WaitingPeriod,   // the least time that a released range stays in quarantine, such as 168h
+  reserve: List<Range>,  // IDs that must never be allocated
+}
+
+Options is cli.Cli { state as "-s --state FILE", command as "COMMAND" }
+Init is cli.Cli { wait as "--wait TIME", reserve as "--reserve FIRST-LAST" }
+
+// Code 2 is for a wrong command line.
+table Failure         | code: u8 {
+  refused             | 1
+  no_room             | 3
+  room_is_quarantined | 4
+  bad_state_file      | 5
+  output_lost         | 6
+}
+
+// Carries out a command, and returns what to print. Any change has been saved by then.
+fn run(path: Path, command: Command) -> Text {
+  match command {
+    :init(bounds, init) => {
+      var pool = Pool.new(bounds, init.wait)
+      for range in init.reserve { pool.reserve(range, Clock.now()) }
+      state_file.create(path, pool)
+      ""
+    }
+    :reserve(range) => {
+      state_file.update(path, (edit pool, now) => pool.reserve(range, now))
+      ""
+    }
+    :allocate(tenant, count) => {
+      range = state_file.update(path, (edit pool, now) => pool.allocate(tenant, count, now))
+      "{tenant}:{range.first}:{range.size()}\n"
+    }
+    :release(tenant) => {
+      range = state_file.update(path, (edit pool, now) => pool.release(tenant, now))
+      "{range}\n"
+    }
+    :confirm(tenant, range) => {
+      state_file.update(path, (edit pool, _) => pool.confirm(tenant, range))
+      ""
+    }
+    :list => listing.text(state_file.load(path), Clock.now())
+  }
+}
+
+fn failure_for(refusal: Refusal) -> Failure {
+  match refusal {
+    :no_room => :no_room
+    :room_is_quarantined => :room_is_quarantined
+    :already_holds(_) | :in_use(_) | :holds_nothing | :not_in_quarantine => :refused
+  }
+}
+
+fn report(failure: Failure, message: Str) -> u8 {
+  io.report(failure.code, "subids: {system.unquoted_line(message)}")
+}
+
+fn main() -> u8 {
+  options = cli.read<Options>("subids") catch e { return cli.report(e) }
+  output = run(options.state.path(), options.command) catch e {
+    return match e {
+      Refusal(refusal) => report(failure_for(refusal), "{refusal}")
+      Damaged(damaged) => report(:bad_state_file, "the state file is damaged: {damaged.reason}")
+      io.Error(error) => report(:bad_state_file, "{error}")
+    }
+  }
+
+  io.write_stdout(output) catch e {
+    return report(:output_lost, "the command succeeded, but its output was lost: {e}")
+  }
+
+  0
+}

@@ -3,7 +3,6 @@
 //
 // It reads no file and no clock. A call whose answer depends on the time is given it as `now`.
 
-import time
 import ./gaps
 import ./ids { Count, Range }
 
@@ -15,7 +14,7 @@ fn is_valid_name(name: Str) -> Bool {
     and name.char_list().all(c => c != ':' and not c.is_space() and not c.is_unsafe_to_print())
 }
 
-pub type WaitingPeriod = time.Seconds where it >= 0s, "can't be negative"
+pub type WaitingPeriod = Duration where it >= 0s, "can't be negative"
 
 // `is_confirmed` says whether the administrator has confirmed that the tenant's files are gone.
 pub data Quarantine { tenant: Tenant, released_at: Moment, is_confirmed: Bool }
@@ -45,6 +44,19 @@ pub type Refusal =
   | in_use(Block)         // A reservation would overlap this lease or quarantine.
   | holds_nothing         // The tenant has no range to release.
   | not_in_quarantine     // The tenant has no such range to confirm.
+
+pub Refusal is Shown {
+  fn text(self) -> Text {
+    match self {
+      :no_room => "no gap is large enough, and quarantined space wouldn't make it fit"
+      :room_is_quarantined => "no gap is large enough, but quarantined space would make it fit"
+      :already_holds(range) => "that tenant already holds {range}"
+      :in_use(block) => "that overlaps {block.range}, which is leased or in quarantine"
+      :holds_nothing => "that tenant holds no range"
+      :not_in_quarantine => "that tenant doesn't have exactly that range in quarantine"
+    }
+  }
+}
 
 pub fn Pool.new(bounds: Range, waiting_period: WaitingPeriod) -> Pool {
   claim result.bounds == bounds and result.waiting_period == waiting_period

@@ -2,11 +2,14 @@
 
 import io
 import json { Json }
+import time
 import ./ids { Range }
-import ./pools { Block, Pool, Refusal, WaitingPeriod }
+import ./pools { Block, Pool, Refusal }
+
+type WaitingSeconds = time.Seconds where it >= 0s, "can't be negative"
 
 // No field has a default, since a file that lost its blocks would then look like an empty pool.
-data SavedPool { bounds: Range, waiting_period: WaitingPeriod, blocks: List<Block> }
+data SavedPool { bounds: Range, waiting_period: WaitingSeconds, blocks: List<Block> }
 
 SavedPool is Json {
   is_saved = true

@@ -33,7 +33,7 @@ test "the saved format is read" {
   ]
 }
 
-test "a pool reads back exactly" (waiting_period: WaitingPeriod, candidates: List<Block>) {
+test "a pool reads back exactly" (waiting_period: pools.WaitingPeriod, candidates: List<Block>) {
   var pool = Pool.new(span(0, ids.max_id), waiting_period)
   for block in candidates {
     blocks = (pool.blocks + [block]).sorted_by(each_block => each_block.range.first)

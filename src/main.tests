@@ -1,0 +1,125 @@
+// These tests run the real main on a simulated machine.
+
+import json
+import tasks
+import server/scenarios { CommandResult, run_command }
+
+fn subids(arguments: Str) -> CommandResult { run_command("--state pool.json {arguments}") }
+
+fn printed(stdout: Str) -> CommandResult { CommandResult { stdout } }
+
+fn failed(exit_code: u8, message: Str) -> CommandResult {
+  CommandResult { exit_code, stderr: "subids: {message}\n" }
+}
+
+// Runs a scene on a pool of 100-199, in which 100-109 is reserved, db holds 110-129, and web has
+// just released 130-159.
+fn with_pool(scene: fn()) {
+  scenarios.run(main, autostart: false, () => {
+    expect subids("init 100-199 --wait 1h --reserve 100-109") == printed("")
+    expect subids("allocate db 20") == printed("db:110:20\n")
+    expect subids("allocate web 30") == printed("web:130:30\n")
+    expect subids("release web") == printed("130-159\n")
+    scene()
+  })
+}
+
+test "a range is reused once it has waited and been confirmed, in either order" with scenarios {
+  confirms_first = each(true, false)
+  with_pool(() => {
+    if confirms_first { expect subids("confirm web 130-159") == printed("") }
+    _ = tasks.sleep(if confirms_first { 59m } else { 1000h })
+    expect subids("allocate mail 70").exit_code == 4
+
+    if confirms_first {
+      _ = tasks.sleep(1m)
+    } else {
+      expect subids("confirm web 130-159") == printed("")
+    }
+
+    expect subids("list") == printed("100-109 10 reserved\n110-129 20 leased db\n130-199 70 free\n")
+    expect subids("allocate mail 70") == printed("mail:130:70\n")
+  })
+}
+
+test "a listing shows every kind of range" with scenarios {
+  with_pool(() => {
+    expect subids("reserve 190-250") == printed("")
+    ends = saved_release_time() + 1h
+    expect subids("list").stdout.lines() == [
+      "100-109 10 reserved",
+      "110-129 20 leased db",
+      "130-159 30 quarantined web unconfirmed wait-ends={ends}",
+      "160-189 30 free",
+      "190-250 61 reserved",
+    ]
+    expect subids("confirm web 130-159") == printed("")
+    expect subids("list").stdout.contains("130-159 30 quarantined web confirmed wait-ends={ends}\n")
+  })
+}
+
+fn saved_release_time() -> Moment {
+  saved = json.parse(scenarios.read_file("pool.json") else panic("there's no state file"))
+  saved.at("blocks").item(2).at("status").at("quarantined").at("released_at").decode<Moment>()
+}
+
+test "a refused command says why, and leaves the file as it was" with scenarios {
+  (command, expected) = each(
+    (
+      "allocate mail 70",
+      failed(4, "no gap is large enough, but quarantined space would make it fit"),
+    ),
+    (
+      "allocate mail 71",
+      failed(3, "no gap is large enough, and quarantined space wouldn't make it fit"),
+    ),
+    ("allocate db 1", failed(1, "that tenant already holds 110-129")),
+    ("reserve 159-170", failed(1, "that overlaps 130-159, which is leased or in quarantine")),
+    ("release web", failed(1, "that tenant holds no range")),
+    ("confirm db 110-129", failed(1, "that tenant doesn't have exactly that range in quarantine")),
+    ("init 0-9 --wait 1h", failed(5, `"pool.json": it already exists`)),
+  )
+  with_pool(() => {
+    before = scenarios.read_file("pool.json")
+    expect subids(command) == expected
+    expect scenarios.read_file("pool.json") == before
+  })
+}
+
+test "a wrong command line exits with 2" with scenarios {
+  command = each(
+    "",
+    "allocate mail 0",
+    "allocate mail 4294967296",
+    "allocate a:b 1",
+    "allocate '' 1",
+    "reserve 5-4",
+    "reserve 0-4294967295",
+    "confirm web",
+    "init 0-9",
+    "init 0-9 --wait=-1s",
+  )
+  with_pool(() => { expect subids(command).exit_code == 2 })
+}
+
+test "a missing or damaged state file stops every command" with scenarios {
+  command = each("list", "reserve 1-2", "allocate web 1", "release web", "confirm web 1-2")
+  scenarios.run(main, autostart: false, () => {
+    expect subids(command) == failed(5, `"pool.json": no such file or folder`)
+    expect scenarios.read_file("pool.json") is none
+
+    scenarios.write_file("pool.json", "")
+    outcome = subids(command)
+    expect outcome.exit_code == 5 and outcome.stderr.contains("the state file is damaged")
+    expect scenarios.read_file("pool.json") == ""
+  })
+}
+
+test "a lease whose output is lost is still saved" with scenarios {
+  with_pool(() => {
+    process = scenarios.start_command("--state pool.json allocate mail 5")
+    process.close_output()
+    expect process.wait_for_exit(1m) == 6
+    expect subids("list").stdout.contains("160-164 5 leased mail\n")
+  })
+}
