@@ -123,3 +123,36 @@ test "a lease whose output is lost is still saved" with scenarios {
     expect subids("list").stdout.contains("160-164 5 leased mail\n")
   })
 }
+
+// `release` is tried apart, since it saves the time, and so no two runs leave the same file.
+table Use        | arguments: Str {
+  allocate       | "--state pool.json allocate mail 30"
+  allocate_other | "--state pool.json allocate cache 30"
+  reserve        | "--state pool.json reserve 165-169"
+  confirm        | "--state pool.json confirm web 130-159"
+  init           | "--state new.json init 0-9 --wait 1h"
+  init_other     | "--state new.json init 10-19 --wait 1h"
+  list           | "--state pool.json list"
+}
+
+test "two commands at once act as if one ran after the other" with scenarios {
+  (first, second) = (each(Use.all), each(Use.all))
+  with_pool(() => scenarios.check_concurrent(first.arguments, second.arguments))
+}
+
+test "a crash or a failing disk leaves the old state or the new one" with scenarios {
+  command = each(Use.allocate, Use.reserve, Use.confirm, Use.init)
+  with_pool(() => scenarios.check_all_or_nothing(command.arguments))
+}
+
+test "a crash or a failing disk leaves a range either leased or quarantined" with scenarios {
+  // This is always refused. Its reason says whether db's range is in quarantine yet.
+  probe = "--state pool.json allocate mail 90"
+  with_pool(
+    () => scenarios.check_all_or_nothing(
+      "--state pool.json release db",
+      reads: [probe],
+      ignored_files: ["pool.json"],
+    )
+  )
+}

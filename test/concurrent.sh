@@ -1,0 +1,35 @@
+#!/bin/sh
+# Runs many copies of the built program at once on one state file, half of them through a link.
+set -eu
+
+"$PROGRAM" --state pool.json init 1000-1299 --wait 1h
+ln -s pool.json link.json
+
+# Forty tenants compete for thirty ranges.
+for n in $(seq 20); do
+  for state in pool link; do
+    { "$PROGRAM" --state $state.json allocate "$state$n" 10 >> leases 2>> errors || echo $? >> codes; } &
+  done
+done
+wait
+
+seq 1000 10 1290 > expected
+cut -d: -f2 leases | sort -n | diff expected -
+yes 3 | head -n 10 | diff - codes
+
+# The file has exactly the leases that were printed.
+sort -t: -k2n leases | awk -F: '{ print $2 "-" $2 + $3 - 1, $3, "leased", $1 }' > expected
+"$PROGRAM" --state pool.json list | diff expected -
+
+# Every tenant is released and confirmed at once, while others try to take its IDs.
+for tenant in $(cut -d: -f1 leases); do
+  {
+    range=$("$PROGRAM" --state pool.json release "$tenant")
+    "$PROGRAM" --state link.json confirm "$tenant" "$range"
+  } &
+  "$PROGRAM" --state pool.json allocate "new-$tenant" 1 >> stolen 2>> errors &
+done
+wait
+
+test ! -s stolen
+test "$("$PROGRAM" --state pool.json list | grep -c ' quarantined .* confirmed ')" = 30
