@@ -1,5 +1,7 @@
 // The subids command, which drives a pool that's kept in a state file.
 
+must only panic explicitly
+
 import cli
 import io
 import system

@@ -38,6 +38,13 @@ pub fn update<T: Owned>(path: Path, change: pure fn(edit Pool, Moment) -> T fail
   answer else panic("io.update returned without calling its closure")
 }
 
+// Whatever is saved is accepted when it's read, and is the same pool.
+pub proof fn reads_back(pool: Pool) { claim try_decode(encode(pool)) == pool }
+
+fn try_decode(contents: [u8]) -> Pool? {
+  decode(contents) catch _ { none }
+}
+
 fn encode(pool: Pool) -> Text {
   saved = SavedPool {
     bounds: pool.bounds,
