@@ -26,7 +26,11 @@ pub Range is Shown, FromText {
 
 fn parse_id(digits: Str) -> Id? { Id.of(try digits.parse_digits(10)) }
 
-pub fn Range.size(self) -> Count { @last - @first + 1 }
+pub fn Range.size(self) -> Count {
+  claim every id: Int { @has(id) == (@first <= id < @first + result) }
+
+  @last - @first + 1
+}
 
 pub fn Range.has(self, id: Int) -> Bool { @first <= id <= @last }
 
@@ -38,4 +42,11 @@ pub fn Range.overlaps(self, other: Range) -> Bool {
   @first <= other.last and other.first <= @last
 }
 
-pub fn Range.contains(self, other: Range) -> Bool { @first <= other.first and other.last <= @last }
+pub fn Range.contains(self, other: Range) -> Bool {
+  claim result == every id: Id {
+    if other.has(id) { @has(id) }
+  }
+
+  prove other.has(other.first) and other.has(other.last)
+  @first <= other.first and other.last <= @last
+}
