@@ -11,4 +11,15 @@
 3. Nobody is given a released ID until the waiting period has passed and the administrator has confirmed that its files are gone.
 4. I'm only refused for lack of room if no single gap is large enough, and I'm told truly whether quarantined space would have made it fit.
 5. A request that's refused changes nothing.
-6. What a command has reported is never forgotten, whether the host crashes, two commands run at once or the state file is damaged.
+6. What a command has reported is never forgotten, even if the host crashes or two commands run at once. A state file that can't be read is never taken for an empty pool.
+
+## Other rules
+- IDs run from 0 to 4294967294. The administrator chooses the pool, and nothing keeps it from including 0 or the host's own users.
+- The pool's bounds and waiting period are fixed when it's created. The period may be zero, and a confirmation is still needed then.
+- A tenant's name can't be empty, or have a space, a colon or a control character. Names are compared exactly.
+- A tenant that already holds a range is refused another, even of the same size.
+- Quarantine applies to the tenant that released the range too, since a new container may have an old one's name.
+- Reservations may overlap each other and reach outside the pool. They're listed as they were given, and repeating one changes nothing. One that overlaps a leased or quarantined range is refused.
+- A confirmation names the tenant and the exact range that it released, and can't come before the release or be withdrawn. Repeating it is harmless, but is refused once the quarantine has ended and anything has been allocated or reserved since.
+- The waiting period runs from the release, by the host's clock. Setting the clock back makes the wait longer, and setting it forward makes it shorter.
+- "Quarantined space would make it fit" means that one unbroken gap would be large enough if every quarantine ended, confirmed or not.
