@@ -28,7 +28,11 @@ pub fn find(bounds: Range, taken: [Range]) -> List<Range> {
   var next: Int = bounds.first  // This is the lowest ID that may still begin a gap.
   for at, range in taken {
     invariant next >= bounds.first and every passed in taken[..at] { passed.last < next }
+
+    // The gaps so far are clear of every taken range, even the ones still to come.
     invariant every gap in gaps { is_clear(gap, bounds, taken) }
+
+    // No clear range below `next` has been missed, or split between two gaps.
     invariant every clear: Range {
       if is_clear(clear, bounds, taken) and clear.first < next {
         any gap in gaps { gap.contains(clear) }

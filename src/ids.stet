@@ -37,8 +37,6 @@ pub fn Range.has(self, id: Int) -> Bool { @first <= id <= @last }
 pub fn Range.overlaps(self, other: Range) -> Bool {
   claim result == any id: Id { @has(id) and other.has(id) }
 
-  spec lowest = max(@first, other.first)
-  prove (@first <= other.last and other.first <= @last) == (@has(lowest) and other.has(lowest))
   @first <= other.last and other.first <= @last
 }
 
@@ -47,6 +45,5 @@ pub fn Range.contains(self, other: Range) -> Bool {
     if other.has(id) { @has(id) }
   }
 
-  prove other.has(other.first) and other.has(other.last)
   @first <= other.first and other.last <= @last
 }

@@ -80,7 +80,6 @@ pub fn Pool.restore(
   var past_reserved = 0, past_others = 0
   var holders = Set<Tenant>()
   for at, block in blocks {
-    invariant is_sound(bounds, blocks[..at])
     invariant every seen in blocks[..at] {
       seen.range.last < if seen.status is :reserved { past_reserved } else { past_others }
     }

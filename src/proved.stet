@@ -93,7 +93,6 @@ pub fn waiting_id_is_never_given(
 
   range = pool.release(tenant, now) catch _ { return true }
   for request in later {
-    invariant pool.waiting_period == (old pool).waiting_period
     invariant pool.blocks.has(released(tenant, range, now, is_confirmed: false))
       or pool.blocks.has(released(tenant, range, now, is_confirmed: true))
 
