@@ -136,6 +136,7 @@ table Use        | arguments: Str {
 }
 
 test "two commands at once act as if one ran after the other" with scenarios {
+  set_time_limit(120s)
   (first, second) = (each(Use.all), each(Use.all))
   with_pool(() => scenarios.check_concurrent(first.arguments, second.arguments))
 }
