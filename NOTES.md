@@ -12,6 +12,7 @@
 4. I'm only refused for lack of room if no single gap is large enough, and I'm told truly whether quarantined space would have made it fit.
 5. A request that's refused changes nothing.
 6. What a command has reported is never forgotten, even if the host crashes or two commands run at once. A state file that can't be read is never taken for an empty pool.
+7. No command turns one pool into two. A state file that has a second hard link isn't changed.
 
 ## Other rules
 - IDs run from 0 to 4294967294. The administrator chooses the pool, and nothing keeps it from including 0 or the host's own users.

@@ -38,10 +38,12 @@ A range is written FIRST-LAST, and includes both ends. A real pool would wait lo
 | 2 | The command line is wrong. |
 | 3 | No gap is large enough, and quarantined space wouldn't make it fit. |
 | 4 | No gap is large enough, but quarantined space would make it fit. |
-| 5 | The state file is missing, damaged or can't be written, or `init` found one there. |
+| 5 | The state file is missing, damaged, hard-linked or can't be written, or `init` found one there. |
 | 6 | It's done and saved, but the output was lost. |
 
 Codes 1 to 4 mean that nothing changed. After a crash or a failing disk, `list` shows whether the change was made. Commands that change the same file take turns. With all 32-bit IDs leased in ranges of 65,536, the file has 7 MB and a command takes under a tenth of a second.
+
+A pool has to live in one file. Symbolic links to it are fine. A file with a second hard link can be listed but not changed, since a save would leave the old pool under the other name, and both would give out the same IDs. Remove the other link to go on (`find DIR -samefile FILE` finds it). A copy of the file can't be noticed, and nor can a link that's made while a change is being saved, so never allocate from a copy or an old backup.
 
 ## The library
 

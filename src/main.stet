@@ -8,7 +8,7 @@ import system
 import ./ids { Count, Range }
 import ./listing
 import ./pools { Pool, Refusal, Tenant, WaitingPeriod }
-import ./state_file { Damaged }
+import ./state_file { Damaged, HardLinked }
 
 // Allocates ranges of subordinate user IDs, and quarantines the ones that are released.
 data Options {
@@ -88,6 +88,10 @@ fn main() -> u8 {
     return match e {
       Refusal(refusal) => report(failure_for(refusal), "{refusal}")
       Damaged(damaged) => report(:bad_state_file, "the state file is damaged: {damaged.reason}")
+      HardLinked(_) => report(
+        :bad_state_file,
+        "the state file has another hard link, so a change would split it into two pools",
+      )
       io.Error(error) => report(:bad_state_file, "{error}")
     }
   }

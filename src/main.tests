@@ -1,5 +1,6 @@
 // These tests run the real main on a simulated machine.
 
+import file_details
 import json
 import tasks
 import server/scenarios { CommandResult, run_command }
@@ -112,6 +113,28 @@ test "a missing or damaged state file stops every command" with scenarios {
     outcome = subids(command)
     expect outcome.exit_code == 5 and outcome.stderr.contains("the state file is damaged")
     expect scenarios.read_file("pool.json") == ""
+  })
+}
+
+test "a state file with two hard links isn't changed until one is removed" with scenarios {
+  name = each("pool.json", "hard.json", "symbolic.json")
+  change = each("allocate mail 5", "reserve 170-179", "release db", "confirm web 130-159")
+  with_pool(() => {
+    listed = subids("list")
+    scenarios.main_host().run_function(() => {
+      file_details.make_hard_link("pool.json", "hard.json")
+      file_details.make_symlink("pool.json", "symbolic.json")
+    })
+
+    expect run_command("--state {name} {change}") == failed(
+      5,
+      "the state file has another hard link, so a change would split it into two pools",
+    )
+    expect run_command("--state {name} list") == listed
+
+    scenarios.main_host().run_function(() => io.remove("hard.json"))
+    expect run_command("--state symbolic.json {change}").exit_code == 0
+    expect subids("list") != listed
   })
 }
 

@@ -1,5 +1,6 @@
 // Keeps a Pool in a JSON file. Every write is all or nothing, and is durable when it returns.
 
+import file_details
 import io
 import json { Json }
 import time
@@ -19,6 +20,10 @@ SavedPool is Json {
 // The file doesn't hold a pool. It's left as it is, since starting afresh would give out live IDs.
 pub data Damaged { reason: Text }
 
+// The file has another name. A save replaces just one, so the other would keep the old pool and
+// give out the same IDs again.
+pub data HardLinked {}
+
 // Saves a new pool. Fails with `:exists` if the file is already there.
 pub fn create(path: Path, pool: Pool) { io.save_new(path, encode(pool)) }
 
@@ -26,16 +31,23 @@ pub fn load(path: Path) -> Pool { decode(io.read(path)) }
 
 // Loads the pool, lets `change` edit it, and saves it, while other updates of the file wait. If
 // `change` fails, nothing is written. It's given the time when its turn came, so that a wait for
-// the file doesn't count toward a quarantine.
+// the file doesn't count toward a quarantine. Fails with `HardLinked` if the file has another name.
 pub fn update<T: Owned>(path: Path, change: pure fn(edit Pool, Moment) -> T fails Refusal) -> T {
   var answer: T? = none
   io.update(path, contents => {
     var pool = decode(contents else fail io.error(path, :missing))
+    check_has_one_name(path)
     answer = change(edit pool, Clock.now())
     encode(pool).into_bytes()
   })
 
   answer else panic("io.update returned without calling its closure")
+}
+
+// A symbolic link isn't a second name, since a save replaces the file that it leads to.
+fn check_has_one_name(path: Path) {
+  file = file_details.metadata(path, follow: true) else fail io.error(path, :missing)
+  if file.links > 1 { fail HardLinked {} }
 }
 
 // Whatever is saved is accepted when it's read, and is the same pool.
