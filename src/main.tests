@@ -2,6 +2,7 @@
 
 import file_details
 import json
+import sim
 import tasks
 import server/scenarios { CommandResult, run_command }
 
@@ -144,6 +145,37 @@ test "a lease whose output is lost is still saved" with scenarios {
     process.close_output()
     expect process.wait_for_exit(1m) == 6
     expect subids("list").stdout.contains("160-164 5 leased mail\n")
+  })
+}
+
+// A command has fewer file operations than this.
+const max_operations = 30
+
+test "what's reported after a crash survives a power loss" with scenarios {
+  operation = each(1..=max_operations)
+  state = each("pool.json", "elsewhere/link.json")
+
+  // The second is refused, and names any range of mail's.
+  report = each("list", "allocate mail 41")
+  with_pool(() => {
+    scenarios.main_host().run_function(() => {
+      io.make_folders("elsewhere")
+      file_details.make_symlink("../pool.json", "elsewhere/link.json")
+      io.sync("elsewhere")
+    })
+
+    (_, killed) = sim.pause_at_file_operation(
+      operation,
+      1m,
+      () => subids("allocate mail 5"),
+      caller => sim.kill(caller),
+    )
+    if operation == max_operations { expect killed is none }  // So no operation was left out.
+
+    reported = run_command("--state {state} {report}")
+    expect reported.exit_code != 5
+    scenarios.power_loss()
+    expect subids(report) == reported
   })
 }
 

@@ -27,7 +27,12 @@ pub data HardLinked {}
 // Saves a new pool. Fails with `:exists` if the file is already there.
 pub fn create(path: Path, pool: Pool) { io.save_new(path, encode(pool)) }
 
-pub fn load(path: Path) -> Pool { decode(io.read(path)) }
+// Returns the saved pool, which a power loss can no longer undo.
+pub fn load(path: Path) -> Pool {
+  pool = decode(io.read(path))
+  finish_last_save(path)
+  pool
+}
 
 // Loads the pool, lets `change` edit it, and saves it, while other updates of the file wait. If
 // `change` fails, nothing is written. It's given the time when its turn came, so that a wait for
@@ -39,10 +44,17 @@ pub fn update<T: Owned>(path: Path, change: pure fn(edit Pool, Moment) -> T fail
     check_has_one_name(path)
     answer = change(edit pool, Clock.now())
     encode(pool).into_bytes()
-  })
+  }) catch Refusal(refusal) {
+    finish_last_save(path)  // A refusal reports on the pool too, and may name a tenant's range.
+    fail refusal
+  }
 
   answer else panic("io.update returned without calling its closure")
 }
+
+// A save that's still running, or was killed, may have renamed its file and not yet synced the
+// folder. Call this after reading the file, and before telling anyone what it held.
+fn finish_last_save(path: Path) { io.sync_parent(file_details.resolve_link(path)) }
 
 // A symbolic link isn't a second name, since a save replaces the file that it leads to.
 fn check_has_one_name(path: Path) {
