@@ -47,7 +47,7 @@ test "a range is reused once it has waited and been confirmed, in either order" 
 test "a listing shows every kind of range" with scenarios {
   with_pool(() => {
     expect subids("reserve 190-250") == printed("")
-    ends = saved_release_time() + 1h
+    ends = saved_release_time(block: 2) + 1h
     expect subids("list").stdout.lines() == [
       "100-109 10 reserved",
       "110-129 20 leased db",
@@ -60,9 +60,9 @@ test "a listing shows every kind of range" with scenarios {
   })
 }
 
-fn saved_release_time() -> Moment {
+fn saved_release_time(block: Int) -> Moment {
   saved = json.parse(scenarios.read_file("pool.json") else panic("there's no state file"))
-  saved.at("blocks").item(2).at("status").at("quarantined").at("released_at").decode<Moment>()
+  saved.at("blocks").item(block).at("status").at("quarantined").at("released_at").decode<Moment>()
 }
 
 test "a refused command says why, and leaves the file as it was" with scenarios {
@@ -176,6 +176,35 @@ test "what's reported after a crash survives a power loss" with scenarios {
     expect reported.exit_code != 5
     scenarios.power_loss()
     expect subids(report) == reported
+  })
+}
+
+fn host_time() -> Moment { scenarios.main_host().run_function(() => Clock.now()) }
+
+test "a wait for the state file doesn't count toward a quarantine" with scenarios {
+  with_pool(() => {
+    var releases_that_waited = 0
+    for operation in 1..=max_operations {
+      expect subids("allocate tenant{operation} 1").exit_code == 0
+
+      // Another command stalls for 5 s, which keeps the release waiting if it has the file by then.
+      started = host_time()
+      (_, finished) = sim.pause_at_file_operation(
+        operation,
+        5s,
+        () => subids("reserve {200 + operation}-300"),
+        _ => {
+          expect subids("release tenant{operation}").exit_code == 0
+          host_time()
+        },
+      )
+
+      some(ended) = finished else break
+      if ended - started >= 5s { releases_that_waited += 1 }
+      expect ended - 1s < saved_release_time(block: 2 + operation) <= ended
+    }
+
+    expect releases_that_waited > 0
   })
 }
 
