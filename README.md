@@ -77,7 +77,7 @@ For every pool, every series of requests and whatever times are passed in:
 - A tenant gets exactly as many IDs as it asked for, in one range, and keeps them until it's released. A reserved ID is never given out.
 - A released ID isn't given out or reserved until its range has been confirmed and the whole waiting period has passed.
 - A tenant that holds nothing is refused only if no gap is large enough, counting ranges whose quarantine has ended. The refusal says truly whether quarantined space would have made it fit.
-- A refused request leaves the pool as it was.
+- A refused request leaves the pool as it was, and gives the right reason. `already_holds` names the range that the tenant holds, and `in_use` names the lowest lease or unfinished quarantine that the reservation overlaps.
 - The JSON that's written for a pool reads back as the same pool.
 - No index or sum in this project's code can go out of range.
 

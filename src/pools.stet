@@ -117,10 +117,17 @@ pub fn Pool.restore(
 
 // Keeps a range from ever being allocated. It may overlap other reservations, or leave the pool.
 pub fn Pool.reserve(edit self, range: Range, now: Moment) fails Refusal {
-  claim fails == any block in old @blocks {
-    block.status is not :reserved
-      and block.range.overlaps(range)
-      and not is_reusable(block, @waiting_period, now)
+  claim fails == any block in old @blocks { stops_reserving(old self, block, range, now) }
+
+  // The refusal names the lowest block that's in the way.
+  claim if fails {
+    any named in old @blocks {
+      fails :in_use(named)
+        and stops_reserving(old self, named, range, now)
+        and every block in old @blocks {
+          if stops_reserving(old self, block, range, now) { named.range.first <= block.range.first }
+        }
+    }
   }
 
   claim if fails { identical(self, old self) }
@@ -147,6 +154,7 @@ pub fn Pool.allocate(edit self, tenant: Tenant, count: Count, now: Moment) -> Ra
   }
 
   claim succeeds == (is_new and fits_now)
+  claim if (old self).range_of(tenant) is some(held) { fails :already_holds(held) }
   claim (fails :room_is_quarantined) == (is_new and not fits_now and fits_later)
   claim (fails :no_room) == (is_new and not fits_later)
   claim if fails { identical(self, old self) }
@@ -172,7 +180,7 @@ pub fn Pool.allocate(edit self, tenant: Tenant, count: Count, now: Moment) -> Ra
 // Ends a tenant's lease, and puts its range in quarantine.
 pub fn Pool.release(edit self, tenant: Tenant, now: Moment) -> Range fails Refusal {
   claim succeeds == any block in old @blocks { block.status == :leased(tenant) }
-  claim if fails { identical(self, old self) }
+  claim if fails { fails :holds_nothing and identical(self, old self) }
   claim if succeeds {
     (old self).range_of(tenant) == result and @range_of(tenant) is none
   }
@@ -200,7 +208,7 @@ pub fn Pool.confirm(edit self, tenant: Tenant, range: Range) fails Refusal {
     block.range == range and block.status is :quarantined(held) and held.tenant == tenant
   }
 
-  claim if fails { identical(self, old self) }
+  claim if fails { fails :not_in_quarantine and identical(self, old self) }
   claim if succeeds {
     @blocks
       == (old @blocks).map(block => if block.range == range and block.status is :quarantined(held) {
@@ -309,6 +317,12 @@ spec fn is_free_or_quarantined(pool: Pool, range: Range) -> Bool {
   pool.bounds.contains(range) and every block in pool.blocks {
     not block.range.overlaps(range) or block.status is :quarantined(_)
   }
+}
+
+spec fn stops_reserving(pool: Pool, block: Block, range: Range, now: Moment) -> Bool {
+  block.status is not :reserved
+    and block.range.overlaps(range)
+    and not is_reusable(block, pool.waiting_period, now)
 }
 
 spec fn is_clear(range: Range, bounds: Range, blocks: [Block]) -> Bool {

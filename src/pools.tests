@@ -38,6 +38,17 @@ test "a tenant's IDs can't be reserved" {
   pool.reserve(span(110, 120), start)
 }
 
+test "a refused reservation names the lowest block that's in its way" {
+  var pool = pool_with_quarantine()
+  pool.reserve(span(100, 109), start)
+  db = Block { range: pool.allocate("db", 5, start), status: :leased("db") }
+  pool.confirm("web", span(110, 119))
+  web = pool.blocks[1]
+
+  expect pool.reserve(span(100, 129), start) fails :in_use(web)
+  expect pool.reserve(span(100, 129), start + 1h) fails :in_use(db)
+}
+
 test "reserving the same range again changes nothing" {
   var pool = Pool.new(span(100, 199), 1h)
   for _ in 0..2 { pool.reserve(span(110, 120), start) }
