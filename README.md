@@ -74,7 +74,7 @@ A call that's refused fails with a `Refusal`. `range_of`, `blocks_in_force` and 
 For every pool, every series of requests and whatever times are passed in:
 
 - A leased or quarantined range is inside the pool, and overlaps no reservation and no other such range. A pool that's read from a file is refused unless that holds.
-- A tenant gets exactly as many IDs as it asked for, in one range, and keeps them until it's released. A reserved ID is never given out.
+- A tenant gets exactly as many IDs as it asked for, in the lowest range that fits, and keeps them until it's released. A reserved ID is never given out.
 - A released ID isn't given out or reserved until its range has been confirmed and the whole waiting period has passed.
 - A tenant that holds nothing is refused only if no gap is large enough, counting ranges whose quarantine has ended. The refusal says truly whether quarantined space would have made it fit.
 - A refused request leaves the pool as it was, and gives the right reason. `already_holds` names the range that the tenant holds, and `in_use` names the lowest lease or unfinished quarantine that the reservation overlaps.
@@ -83,7 +83,6 @@ For every pool, every series of requests and whatever times are passed in:
 
 ## What's only tested
 
-- That the lowest gap is chosen. Generated requests are compared with a model that tracks every ID.
 - The command: its arguments, output and exit codes, and that it passes the library the real time.
 - That a kill, a power loss or a failing disk leaves the old state or the new one, and that commands that run at once lose nothing.
 

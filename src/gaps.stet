@@ -8,6 +8,13 @@ pub spec fn is_in_order(ranges: [Range]) -> Bool {
   }
 }
 
+// The ranges are lowest first, and no two overlap or touch.
+pub spec fn are_apart(ranges: [Range]) -> Bool {
+  every j in 0..ranges.size {
+    every i in 0..j { ranges[i].last + 1 < ranges[j].first }
+  }
+}
+
 spec fn is_clear(range: Range, bounds: Range, taken: [Range]) -> Bool {
   bounds.contains(range) and every other in taken { not other.overlaps(range) }
 }
@@ -17,6 +24,7 @@ spec fn is_clear(range: Range, bounds: Range, taken: [Range]) -> Bool {
 pub fn find(bounds: Range, taken: [Range]) -> List<Range> {
   proved require is_in_order(taken)
 
+  claim are_apart(result)
   claim every gap in result { is_clear(gap, bounds, taken) }
   claim every range: Range {
     if is_clear(range, bounds, taken) {
@@ -28,6 +36,8 @@ pub fn find(bounds: Range, taken: [Range]) -> List<Range> {
   var next: Int = bounds.first  // This is the lowest ID that may still begin a gap.
   for at, range in taken {
     invariant next >= bounds.first and every passed in taken[..at] { passed.last < next }
+
+    invariant are_apart(gaps) and every gap in gaps { gap.last + 1 < next }
 
     // The gaps so far are clear of every taken range, even the ones still to come.
     invariant every gap in gaps { is_clear(gap, bounds, taken) }

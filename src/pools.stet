@@ -160,6 +160,12 @@ pub fn Pool.allocate(edit self, tenant: Tenant, count: Count, now: Moment) -> Ra
   claim if fails { identical(self, old self) }
   claim if succeeds { result.size() == count and is_free(old self, result, now) }
   claim if succeeds {
+    every range: Range {
+      if range.size() == count and is_free(old self, range, now) { result.first <= range.first }
+    }
+  }
+
+  claim if succeeds {
     adds(old self, self, Block { range: result, status: :leased(tenant) }, now)
   }
 
@@ -246,6 +252,7 @@ pub fn Pool.blocks_in_force(self, now: Moment) -> List<Block> {
 
 // Returns the gaps that can be allocated from now, lowest first, each as long as it can be.
 pub fn Pool.free_ranges(self, now: Moment) -> List<Range> {
+  claim gaps.are_apart(result)
   claim every gap in result { is_free(self, gap, now) }
   claim every range: Range {
     if is_free(self, range, now) {
@@ -267,7 +274,9 @@ fn first_fit(bounds: Range, blocks: [Block], count: Count) -> Range? {
   proved require is_sound(bounds, blocks)
 
   claim if result is some(range) {
-    range.size() == count and is_clear(range, bounds, blocks)
+    range.size() == count and is_clear(range, bounds, blocks) and every other: Range {
+      if other.size() == count and is_clear(other, bounds, blocks) { range.first <= other.first }
+    }
   } else {
     every range: Range { range.size() != count or not is_clear(range, bounds, blocks) }
   }
