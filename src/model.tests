@@ -1,8 +1,10 @@
-// Compares a Pool with a slow model of the spec, which keeps a separate record for every ID.
+// A slow model of the spec, which keeps a separate record for every ID. A Pool and its listing are
+// compared with it here.
 
 import ./helpers { span }
 import ./ids { Range }
-import ./pools { Pool, Refusal }
+import ./listing
+import ./pools { Block, Pool, Quarantine, Refusal }
 
 // The pool is 2-13, so that reservations can reach outside it on both sides.
 const pool_first = 2
@@ -11,7 +13,7 @@ const wait_hours = 2
 
 type SmallId = Int where 0 <= it <= 15
 type SmallCount = Int where 1 <= it <= 13
-type Hours = Int where 0 <= it <= 3
+type Hours = Int where -1 <= it <= 3  // The clock may be set back.
 type Name = web | db | mail
 
 type Step =
@@ -21,16 +23,24 @@ type Step =
   | confirm(Name, SmallId)
   | wait(Hours)
 
+type Request = reserve(Range) | allocate(Name, SmallCount) | release(Name) | confirm(Name, Range)
+type Answer = done | range(Range) | refused(Refusal)
+
 // `lease` is the whole range that the ID was handed out in.
-data Release { name: Name, lease: Range, hour: Int, is_confirmed: Bool }
+data Release { name: Name, lease: Range, at: Moment, is_confirmed: Bool }
 type Use = free | reserved | held(Name) | released(Release)
-type Model { ids: List<Use> = List.filled(16, Use.free), hour: Int = 0 }
+
+type Model {
+  now: Moment,
+  ids: List<Use> = List.filled(16, Use.free),
+  reservations: List<Range> = [],  // as they were given
+}
 
 fn Model.is_free(self, id: Int) -> Bool {
   match @ids[id] {
     :free => true
     :reserved | :held(_) => false
-    :released(release) => release.is_confirmed and @hour >= release.hour + wait_hours
+    :released(release) => release.is_confirmed and @now >= release.at + wait_hours * 1h
   }
 }
 
@@ -52,69 +62,164 @@ fn lowest_run(count: Int, is_usable: fn(Int) -> Bool) -> Range? {
   none
 }
 
-fn take_step(edit pool: Pool, edit model: Model, step: Step) {
-  now = Moment.epoch() + model.hour * 1h
+// Returns the requests that a step stands for. A wait only moves the model's clock.
+fn Model.begin(edit self, step: Step) -> List<Request> {
   match step {
-    :reserve(a, b) => {
-      range = span(min(a, b), min(max(a, b), min(a, b) + 3))
-      if ids_in(range).all(id => model.is_free(id) or model.ids[id] is :reserved) {
-        pool.reserve(range, now)
-        for id in ids_in(range) { model.ids[id] = :reserved }
-      } else {
-        expect pool.reserve(range, now) fails :in_use(_)
-      }
-    }
-    :allocate(name, count) => if model.held_by(name) is not none {
-      expect pool.allocate(name.name, count, now) fails :already_holds(_)
-    } else if lowest_run(count, id => model.is_free(id)) is some(run) {
-      expect pool.allocate(name.name, count, now) == run
-      for id in ids_in(run) { model.ids[id] = :held(name) }
-    } else if lowest_run(count, id => model.ids[id] is :free | :released(_)) is not none {
-      expect pool.allocate(name.name, count, now) fails :room_is_quarantined
+    :reserve(a, b) => [:reserve(span(min(a, b), min(max(a, b), min(a, b) + 3)))]
+    :allocate(name, count) => [:allocate(name, count)]
+    :release(name) => [:release(name)]
+    // This confirms the range that the ID was released in, first under a name that may be wrong.
+    :confirm(name, id) => if @ids[id] is :released(release) {
+      [:confirm(name, release.lease), :confirm(release.name, release.lease)]
     } else {
-      expect pool.allocate(name.name, count, now) fails :no_room
+      [:confirm(name, span(id, id))]
     }
-    :release(name) => if model.held_by(name) is some(lease) {
-      expect pool.release(name.name, now) == lease
-      release = Release { name, lease, hour: model.hour, is_confirmed: false }
-      for id in ids_in(lease) { model.ids[id] = :released(release) }
-    } else {
-      expect pool.release(name.name, now) fails :holds_nothing
+    :wait(hours) => {
+      @now += hours * 1h
+      []
     }
-    :confirm(name, id) => confirm(edit pool, edit model, name, id)
-    :wait(hours) => model.hour += hours
   }
 }
 
-// Confirms the range that an ID was released in, or else tries to confirm just that ID.
-fn confirm(edit pool: Pool, edit model: Model, name: Name, id: SmallId) {
-  :released(release) = copy model.ids[id] else {
-    expect pool.confirm(name.name, span(id, id)) fails :not_in_quarantine
-    return
-  }
-
-  // Once a quarantine has ended, the spec doesn't say whether it can be confirmed again.
-  if model.is_free(id) { return }
-
-  if release.name != name {
-    expect pool.confirm(name.name, release.lease) fails :not_in_quarantine
-  }
-
-  pool.confirm(release.name.name, release.lease)
-  for each_id in ids_in(release.lease) {
-    model.ids[each_id] = :released(Release { ..release, is_confirmed: true })
+fn Model.answer(edit self, request: Request) -> Answer {
+  match request {
+    :reserve(range) => @reserve(range)
+    :allocate(name, count) => @allocate(name, count)
+    :release(name) => {
+      lease = @held_by(name) else return :refused(:holds_nothing)
+      @mark(lease, :released(Release { name, lease, at: @now, is_confirmed: false }))
+      :range(lease)
+    }
+    :confirm(name, range) => {
+      :released(release) = copy @ids[range.first] else return :refused(:not_in_quarantine)
+      if release.name != name or release.lease != range { return :refused(:not_in_quarantine) }
+      @mark(range, :released(Release { ..release, is_confirmed: true }))
+      :done
+    }
   }
 }
 
-test "a pool agrees with a record of every ID" (steps: List<Step>) {
-  var pool = Pool.new(span(pool_first, pool_last), wait_hours * 1h), model = Model {}
-  for step in steps {
-    take_step(edit pool, edit model, step)
+fn Model.reserve(edit self, range: Range) -> Answer {
+  for id in ids_in(range) {
+    if @tenant_block(id) is some(block) { return :refused(:in_use(block)) }
+  }
 
-    free = pool.free_ranges(Moment.epoch() + model.hour * 1h)
+  @forget_ended_quarantines()
+  @mark(range, :reserved)
+  @reservations.push_unique(range)
+  :done
+}
+
+fn Model.allocate(edit self, name: Name, count: Int) -> Answer {
+  if @held_by(name) is some(held) { return :refused(:already_holds(held)) }
+  run = lowest_run(count, id => @is_free(id)) else {
+    fits_later = lowest_run(count, id => @ids[id] is :free | :released(_)) is not none
+    return :refused(if fits_later { :room_is_quarantined } else { :no_room })
+  }
+
+  @forget_ended_quarantines()
+  @mark(run, :held(name))
+  :range(run)
+}
+
+fn Model.mark(edit self, range: Range, use: Use) {
+  for id in ids_in(range) { @ids[id] = use }
+}
+
+// Until this happens, an ended quarantine can be confirmed again, or resumed by an earlier clock.
+fn Model.forget_ended_quarantines(edit self) {
+  for id in 0..16 {
+    if @is_free(id) { @ids[id] = :free }
+  }
+}
+
+// Returns the lease or the unfinished quarantine that an ID is in.
+fn Model.tenant_block(self, id: Int) -> Block? {
+  if @is_free(id) { return none }
+  match @ids[id] {
+    :free | :reserved => none
+    :held(name) => Block { range: try @held_by(name), status: :leased(name.name) }
+    :released(Release { name, lease, at, is_confirmed }) => Block {
+      range: lease,
+      status: :quarantined(Quarantine { tenant: name.name, released_at: at, is_confirmed }),
+    }
+  }
+}
+
+// Walks the IDs upward, and writes a line for each range that begins at one.
+fn Model.listing(self) -> Text {
+  var text = ""
+  for id in 0..16 {
+    for range in @reservations {
+      if range.first == id { text += line(range, "reserved") }
+    }
+
+    if @can_be_given(id) and not @can_be_given(id - 1) {
+      var last = id
+      while @can_be_given(last + 1) { last += 1 }
+      text += line(span(id, last), "free")
+    }
+
+    if @ids[id] is :held(name) and @held_by(name) is some(lease) and lease.first == id {
+      text += line(lease, "leased {name}")
+    }
+
+    if @ids[id] is :released(release) and release.lease.first == id and not @is_free(id) {
+      word = if release.is_confirmed { "confirmed" } else { "unconfirmed" }
+      ends = release.at + wait_hours * 1h
+      text += line(release.lease, "quarantined {release.name} {word} wait-ends={ends}")
+    }
+  }
+
+  text
+}
+
+fn Model.can_be_given(self, id: Int) -> Bool { pool_first <= id <= pool_last and @is_free(id) }
+
+fn line(range: Range, status: Str) -> Text {
+  "{range.first}-{range.last} {ids_in(range).size} {status}\n"
+}
+
+fn ask(edit pool: Pool, request: Request, now: Moment) -> Answer {
+  {
+    match request {
+      :reserve(range) => pool.reserve(range, now)
+      :allocate(name, count) => return :range(pool.allocate(name.name, count, now))
+      :release(name) => return :range(pool.release(name.name, now))
+      :confirm(name, range) => pool.confirm(name.name, range)
+    }
+  } catch refusal {
+    return :refused(refusal)
+  }
+
+  :done
+}
+
+// Random steps seldom get as far as the end of a quarantine, so they may begin with some of these.
+const opening: List<Step> = [
+  :allocate(:web, 3),
+  :allocate(:db, 2),
+  :release(:web),
+  :wait(1),
+  :release(:db),
+  :confirm(:web, 2),
+]
+
+type OpeningSize = Int where 0 <= it <= 6
+
+test "a pool agrees with a record of every ID" (opening_size: OpeningSize, steps: List<Step>) {
+  var pool = Pool.new(span(pool_first, pool_last), wait_hours * 1h)
+  var model = Model { now: Moment.epoch() }
+  for step in opening[..opening_size] + steps {
+    for request in model.begin(step) {
+      expect ask(edit pool, request, model.now) == model.answer(request)
+    }
+
+    free = pool.free_ranges(model.now)
     expect free.flat_map(gap => ids_in(gap))
       == ids_in(span(pool_first, pool_last)).filter(id => model.is_free(id))
     for i in 1..free.size { expect free[i - 1].last + 1 < free[i].first }
     for name in Name.all { expect pool.range_of(name.name) == model.held_by(name) }
+    expect listing.text(pool, model.now) == model.listing()
   }
 }
