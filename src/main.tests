@@ -5,6 +5,7 @@ import json
 import sim
 import tasks
 import server/scenarios { CommandResult, run_command }
+import ./model { Answer, Model, Request, Step }
 
 fn subids(arguments: Str) -> CommandResult { run_command("--state pool.json {arguments}") }
 
@@ -41,6 +42,21 @@ test "a range is reused once it has waited and been confirmed, in either order" 
 
     expect subids("list") == printed("100-109 10 reserved\n110-129 20 leased db\n130-199 70 free\n")
     expect subids("allocate mail 70") == printed("mail:130:70\n")
+  })
+}
+
+test "a waiting period may be given in days, with several reservations" with scenarios {
+  scenarios.run(main, autostart: false, () => {
+    expect subids("init 0-9 --wait 7d --reserve 8-20 --reserve 0-1") == printed("")
+    expect subids("list") == printed("0-1 2 reserved\n2-7 6 free\n8-20 13 reserved\n")
+    expect subids("allocate web 6") == printed("web:2:6\n")
+    expect subids("release web") == printed("2-7\n")
+    expect subids("confirm web 2-7") == printed("")
+
+    scenarios.move_clock(7 * 24h - 1s)
+    expect subids("allocate db 1").exit_code == 4
+    scenarios.move_clock(1s)
+    expect subids("allocate db 1") == printed("db:2:1\n")
   })
 }
 
@@ -87,6 +103,50 @@ test "a refused command says why, and leaves the file as it was" with scenarios 
     expect scenarios.read_file("pool.json") == before
   })
 }
+
+type Steps = List<Step> where it.size <= 12
+
+test "the command agrees with a record of every ID" (steps: Steps) with scenarios {
+  scenarios.run(main, autostart: false, () => {
+    expect subids("init 2-13 --wait 2h") == printed("")
+    var expected = Model.new(host_time())
+    for step in model.opening + steps {
+      if step is :wait(hours) { scenarios.move_clock(hours * 1h) }
+      for request in expected.begin(step) {
+        expect subids(arguments_for(request)) == result_for(request, expected.answer(request))
+      }
+
+      listed = subids("list")
+      expect listed.exit_code == 0 and to_the_hour(listed.stdout) == to_the_hour(expected.listing())
+    }
+  })
+}
+
+fn arguments_for(request: Request) -> Text {
+  match request {
+    :reserve(range) => "reserve {range.first}-{range.last}"
+    :allocate(name, count) => "allocate {name} {count}"
+    :release(name) => "release {name}"
+    :confirm(name, range) => "confirm {name} {range.first}-{range.last}"
+  }
+}
+
+fn result_for(request: Request, answer: Answer) -> CommandResult {
+  match answer {
+    :done => printed("")
+    :range(range) => if request is :allocate(name, count) {
+      printed("{name}:{range.first}:{count}\n")
+    } else {
+      printed("{range.first}-{range.last}\n")
+    }
+    :refused(:no_room) => failed(3, "{Refusal.no_room}")
+    :refused(:room_is_quarantined) => failed(4, "{Refusal.room_is_quarantined}")
+    :refused(refusal) => failed(1, "{refusal}")
+  }
+}
+
+// Each command takes a few milliseconds, and the model's clock only counts the waits.
+fn to_the_hour(listing: Str) -> List<Str> { listing.lines().map(line => line.cut(':').0) }
 
 test "a wrong command line exits with 2" with scenarios {
   command = each(

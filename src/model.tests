@@ -1,5 +1,5 @@
 // A slow model of the spec, which keeps a separate record for every ID. A Pool and its listing are
-// compared with it here.
+// compared with it here, and the command in main.tests.
 
 import ./helpers { span }
 import ./ids { Range }
@@ -11,30 +11,37 @@ const pool_first = 2
 const pool_last = 13
 const wait_hours = 2
 
-type SmallId = Int where 0 <= it <= 15
-type SmallCount = Int where 1 <= it <= 13
-type Hours = Int where -1 <= it <= 3  // The clock may be set back.
-type Name = web | db | mail
+pub type SmallId = Int where 0 <= it <= 15
+pub type SmallCount = Int where 1 <= it <= 13
+pub type Hours = Int where -1 <= it <= 3  // The clock may be set back.
+pub type Name = web | db | mail
 
-type Step =
+pub type Step =
   | reserve(SmallId, SmallId)
   | allocate(Name, SmallCount)
   | release(Name)
   | confirm(Name, SmallId)
   | wait(Hours)
 
-type Request = reserve(Range) | allocate(Name, SmallCount) | release(Name) | confirm(Name, Range)
-type Answer = done | range(Range) | refused(Refusal)
+pub type Request =
+  | reserve(Range)
+  | allocate(Name, SmallCount)
+  | release(Name)
+  | confirm(Name, Range)
+
+pub type Answer = done | range(Range) | refused(Refusal)
 
 // `lease` is the whole range that the ID was handed out in.
 data Release { name: Name, lease: Range, at: Moment, is_confirmed: Bool }
 type Use = free | reserved | held(Name) | released(Release)
 
-type Model {
-  now: Moment,
+pub type Model {
+  pub readonly now: Moment,
   ids: List<Use> = List.filled(16, Use.free),
   reservations: List<Range> = [],  // as they were given
 }
+
+pub fn Model.new(now: Moment) -> Model { Model { now } }
 
 fn Model.is_free(self, id: Int) -> Bool {
   match @ids[id] {
@@ -63,7 +70,7 @@ fn lowest_run(count: Int, is_usable: fn(Int) -> Bool) -> Range? {
 }
 
 // Returns the requests that a step stands for. A wait only moves the model's clock.
-fn Model.begin(edit self, step: Step) -> List<Request> {
+pub fn Model.begin(edit self, step: Step) -> List<Request> {
   match step {
     :reserve(a, b) => [:reserve(span(min(a, b), min(max(a, b), min(a, b) + 3)))]
     :allocate(name, count) => [:allocate(name, count)]
@@ -81,7 +88,7 @@ fn Model.begin(edit self, step: Step) -> List<Request> {
   }
 }
 
-fn Model.answer(edit self, request: Request) -> Answer {
+pub fn Model.answer(edit self, request: Request) -> Answer {
   match request {
     :reserve(range) => @reserve(range)
     :allocate(name, count) => @allocate(name, count)
@@ -147,7 +154,7 @@ fn Model.tenant_block(self, id: Int) -> Block? {
 }
 
 // Walks the IDs upward, and writes a line for each range that begins at one.
-fn Model.listing(self) -> Text {
+pub fn Model.listing(self) -> Text {
   var text = ""
   for id in 0..16 {
     for range in @reservations {
@@ -196,7 +203,7 @@ fn ask(edit pool: Pool, request: Request, now: Moment) -> Answer {
 }
 
 // Random steps seldom get as far as the end of a quarantine, so they may begin with some of these.
-const opening: List<Step> = [
+pub const opening: List<Step> = [
   :allocate(:web, 3),
   :allocate(:db, 2),
   :release(:web),
@@ -209,7 +216,7 @@ type OpeningSize = Int where 0 <= it <= 6
 
 test "a pool agrees with a record of every ID" (opening_size: OpeningSize, steps: List<Step>) {
   var pool = Pool.new(span(pool_first, pool_last), wait_hours * 1h)
-  var model = Model { now: Moment.epoch() }
+  var model = Model.new(Moment.epoch())
   for step in opening[..opening_size] + steps {
     for request in model.begin(step) {
       expect ask(edit pool, request, model.now) == model.answer(request)
