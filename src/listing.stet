@@ -1,14 +1,62 @@
 // Shows a pool as text.
 
-import ./pools { Pool, Status }
+import ./ids { Id, Range }
+import ./pools { Block, Pool, Status }
+
+// A free range has no status.
+data Row { range: Range, status: Status? }
 
 // Returns a line for each block in force and each free range, lowest first.
 pub fn text(pool: Pool, now: Moment) -> Text {
-  blocks = pool.blocks_in_force(now)
-    .map(block => (block.range, describe(block.status, pool.waiting_period)))
-  var rows = blocks + pool.free_ranges(now).map(range => (range, "free"))
-  rows.sort_by_int(((range, _)) => range.first)
-  rows.map(((range, status)) => "{range} {range.size()} {status}\n").join("")
+  claim result == rows(pool, now).map(row => line(row, pool.waiting_period)).join("")
+
+  rows(pool, now).map(row => line(row, pool.waiting_period)).join("")
+}
+
+fn rows(pool: Pool, now: Moment) -> List<Row> {
+  // Every reservation, lease and unfinished quarantine is shown as it is, and no other.
+  claim every block: Block {
+    result.has(Row { range: block.range, status: block.status })
+      == (pool.blocks.has(block) and not pools.is_reusable(block, pool.waiting_period, now))
+  }
+
+  // A range can be allocated exactly if it's inside one row that's shown as free.
+  claim every range: Range {
+    pools.is_free(pool, range, now)
+      == any row in result { row.status is none and row.range.contains(range) }
+  }
+
+  // The rows are lowest first, and only reservations overlap.
+  claim every j in 0..result.size {
+    every i in 0..j {
+      result[i].range.first <= result[j].range.first and can_both_show(result[i], result[j])
+    }
+  }
+
+  blocks = pool.blocks_in_force(now).map(block => Row { range: block.range, status: block.status })
+  var all = blocks + pool.free_ranges(now).map(range => Row { range, status: none })
+  all.sort_by_int(row => row.range.first)
+  all
+}
+
+// No ID of the pool is left out of a listing.
+pub proof fn shows_every_id(pool: Pool, now: Moment, id: Id) {
+  require pool.bounds.has(id)
+
+  claim any row in rows(pool, now) { row.range.has(id) }
+
+  prove pools.is_free(pool, Range { first: id, last: id }, now) or any block in pool.blocks {
+    block.range.has(id) and not pools.is_reusable(block, pool.waiting_period, now)
+  }
+}
+
+spec fn can_both_show(a: Row, b: Row) -> Bool {
+  not a.range.overlaps(b.range) or (a.status == :reserved and b.status == :reserved)
+}
+
+fn line(row: Row, waiting_period: Duration) -> Text {
+  status = if row.status is some(status) { describe(status, waiting_period) } else { "free" }
+  "{row.range} {row.range.size()} {status}\n"
 }
 
 fn describe(status: Status, waiting_period: Duration) -> Text {
