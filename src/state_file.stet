@@ -25,10 +25,25 @@ pub data Damaged { reason: Text }
 pub data HardLinked {}
 
 // Saves a new pool. Fails with `:exists` if the file is already there.
-pub fn create(path: Path, pool: Pool) { io.save_new(path, encode(pool)) }
+pub fn create(path: Path, pool: Pool) {
+  claim never uses files except [io.save_new]
+  claim before io.save_new(file, contents) { file == path and contents == encode(pool).bytes }
+  claim if succeeds { io.save_new returned _ }
+
+  io.save_new(path, encode(pool))
+}
 
 // Returns the saved pool, which a power loss can no longer undo.
 pub fn load(path: Path) -> Pool {
+  claim never uses files except [files.read, io.sync_parent]
+  claim if succeeds {
+    last io.read(path) returned contents and try_decode(contents) == result
+  }
+
+  claim if succeeds {
+    after io.read returned _ { is_synced(path) }
+  }
+
   pool = decode(io.read(path))
   finish_last_save(path)
   pool
@@ -38,8 +53,21 @@ pub fn load(path: Path) -> Pool {
 // `change` fails, nothing is written. It's given the time when its turn came, so that a wait for
 // the file doesn't count toward a quarantine. Fails with `HardLinked` if the file has another name.
 pub fn update<T: Owned>(path: Path, change: pure fn(edit Pool, Moment) -> T fails Refusal) -> T {
+  claim never uses files except [files.read, io.update, io.sync_parent]
+  claim before io.update(file) { file == path and io.update never called }
+  claim if succeeds { io.update returned _ }
+  claim if fails Refusal(_) { io.update never returned _ and is_synced(path) }
+
   var answer: T? = none
   io.update(path, contents => {
+    // These are about one turn. `io.update` saves what it returns, and nothing if it fails.
+    claim before decode(read) { contents is some(bytes) and read == bytes }
+    claim if succeeds { decode returned _ and Clock.now called }
+    claim if succeeds { last encode returned text and result == text.bytes }
+    claim if succeeds {
+      last file_details.metadata(path, true) returned some(file) and file.links <= 1
+    }
+
     var pool = decode(contents else fail io.error(path, :missing))
     check_has_one_name(path)
     answer = change(edit pool, Clock.now())
@@ -84,4 +112,8 @@ fn decode(contents: [u8]) -> Pool {
   Pool.restore(saved.bounds, saved.waiting_period, saved.blocks) else fail Damaged {
     reason: "its ranges overlap, are out of order, leave the pool or repeat a tenant",
   }
+}
+
+spec fn is_synced(path: Path) -> Bool {
+  last file_details.resolve_link(path) returned file and io.sync_parent(file) returned _
 }
