@@ -43,10 +43,63 @@ table Failure         | code: u8 {
 
 // Carries out a command, and returns what to print. Any change has been saved by then.
 fn run(path: Path, command: Command) -> Text {
+  // A change saves just what the library makes of the pool that was read, at a time since then.
+  claim before state_file.encode(saved) {
+    if command is :init(bounds, init) {
+      is_new_pool(saved, bounds, init.wait, init.reserve)
+    } else {
+      last state_file.decode returned loaded
+        and last Clock.now returned now
+        and (after state_file.decode returned _ { Clock.now called })
+        and saved == changed(loaded, command, now)
+    }
+  }
+
+  claim before state_file.load(file) { file == path }
+  claim before io.update(file) { file == path and command is not :init(_, _) | :list }
+  claim before io.save_new(file, _) { file == path and command is :init(_, _) }
+
+  // A command succeeds only once it's saved, and prints the range that's in the saved pool.
+  claim if succeeds {
+    match command {
+      :init(_, _) => io.save_new returned _ and result == ""
+      :reserve(_) | :confirm(_, _) => io.update returned _ and result == ""
+      :allocate(tenant, count) => io.update returned _
+        and last state_file.encode(saved) returned _
+        and saved.range_of(tenant) is some(range)
+        and range.size() == count
+        and result == "{tenant}:{range.first}:{count}\n"
+      :release(tenant) => io.update returned _
+        and last state_file.decode returned loaded
+        and loaded.range_of(tenant) is some(range)
+        and last state_file.encode(saved) returned _
+        and (any block in saved.blocks { block.range == range and block.status is :quarantined(_) })
+        and result == "{range}\n"
+      :list => last state_file.load returned loaded
+        and last Clock.now returned now
+        and result == listing.text(loaded, now)
+    }
+  }
+
+  // A refusal is the library's own, and nothing was saved.
+  claim if fails Refusal(_) {
+    io.update never returned _
+      and io.save_new never called
+      and last state_file.decode returned loaded
+      and last Clock.now returned now
+      and refusal_of(loaded, command, now) is some(refusal)
+      and fails Refusal(refusal)
+  }
+
   match command {
     :init(bounds, init) => {
       var pool = Pool.new(bounds, init.wait)
-      for range in init.reserve { pool.reserve(range, Clock.now()) }
+      for at, range in init.reserve {
+        invariant is_new_pool(pool, bounds, init.wait, init.reserve[..at])
+
+        pool.reserve(range, Clock.now())
+      }
+
       state_file.create(path, pool)
       ""
     }
@@ -101,4 +154,29 @@ fn main() -> u8 {
   }
 
   0
+}
+
+// The rest of this file defines the terms that the claims use.
+
+spec fn is_new_pool(pool: Pool, bounds: Range, wait: Duration, reserved: [Range]) -> Bool {
+  pool.bounds == bounds and pool.waiting_period == wait and every block: pools.Block {
+    pool.blocks.has(block) == (block.status is :reserved and reserved.has(block.range))
+  }
+}
+
+fn changed(take pool: Pool, command: Command, now: Moment) -> Pool {
+  match command {
+    :reserve(range) => pool.reserve(range, now)
+    :allocate(tenant, count) => _ = pool.allocate(tenant, count, now)
+    :release(tenant) => _ = pool.release(tenant, now)
+    :confirm(tenant, range) => pool.confirm(tenant, range)
+    :init(_, _) | :list => {}
+  }
+
+  pool
+}
+
+fn refusal_of(pool: Pool, command: Command, now: Moment) -> Refusal? {
+  _ = changed(pool, command, now) catch refusal { return refusal }
+  none
 }
