@@ -55,6 +55,8 @@ fn run(path: Path, command: Command) -> Text {
     }
   }
 
+  claim never uses files except [state_file.create, state_file.load, state_file.update]
+  claim io.update.calls.size <= 1
   claim before state_file.load(file) { file == path }
   claim before io.update(file) { file == path and command is not :init(_, _) | :list }
   claim before io.save_new(file, _) { file == path and command is :init(_, _) }
@@ -136,6 +138,30 @@ fn report(failure: Failure, message: Str) -> u8 {
 }
 
 fn main() -> u8 {
+  // The command line is carried out once, and nothing else touches a file or prints a result.
+  claim never uses files except [run]
+  claim never uses Stdout except [cli.read, cli.report, io.write_stdout]
+  claim before run(path, command) {
+    run never called
+      and last cli.read<Options> returned options
+      and path == options.state.path()
+      and command == options.command
+  }
+
+  claim before io.write_stdout(output) {
+    io.write_stdout never called and last run returned text and output == text.bytes
+  }
+
+  // These are the exit codes that README.md gives, for a command line that was understood.
+  claim if cli.read<Options> returned _ {
+    (result == 0) == (io.write_stdout returned _)
+      and (result == 0 or result == 6) == (run returned _)
+      and (result == 1 or result == 3 or result == 4) == (run failed Refusal(_))
+      and (result == 3) == (run failed Refusal(:no_room))
+      and (result == 4) == (run failed Refusal(:room_is_quarantined))
+      and result is 0 | 1 | 3 | 4 | 5 | 6
+  }
+
   options = cli.read<Options>("subids") catch e { return cli.report(e) }
   output = run(options.state.path(), options.command) catch e {
     return match e {
