@@ -108,6 +108,14 @@ fn encode(pool: Pool) -> Text {
 }
 
 fn decode(contents: [u8]) -> Pool {
+  // A pool is never made up, or repaired by leaving something out.
+  claim if succeeds {
+    last json.decode_saved<SavedPool>(contents) returned parsed
+      and result.bounds == parsed.bounds
+      and result.waiting_period == parsed.waiting_period
+      and result.blocks == parsed.blocks
+  }
+
   saved = json.decode_saved<SavedPool>(contents) catch e { fail Damaged { reason: "{e}" } }
   Pool.restore(saved.bounds, saved.waiting_period, saved.blocks) else fail Damaged {
     reason: "its ranges overlap, are out of order, leave the pool or repeat a tenant",

@@ -55,6 +55,8 @@ test "a file that breaks a rule is refused, and left as it is" {
     ("3600", "-1"),
     ("web", "w b"),
     ("blocks", "ranges"),
+    (`"blocks":`, `"blocks": [], "blocks":`),
+    (`"blocks":`, `"more_blocks": [], "blocks":`),
     (`, "is_confirmed": false`, ""),
   )
   damaged = sample.replace(good, bad)
