@@ -2,6 +2,7 @@
 
 ## Open questions
 - **May the administrator confirm before the waiting period is over?** The spec asks for both and gives no order, so either order is accepted. A process that outlived its container could still write files after an early confirmation.
+- **Should a confirmation say which release it's for?** It names only a tenant and a range. If a tenant of the same name gets the same range again and releases it, an old confirmation that's repeated then counts for the new release. Telling them apart would take another argument to `confirm`.
 - **Can a reservation be taken back?** The spec doesn't say so, and there's no way to. Reserved IDs may own files too, so they would have to pass through quarantine.
 - **May a tenant hold several ranges?** The spec says that each container borrows "a block", so a tenant holds one at a time.
 
@@ -22,6 +23,6 @@
 - A tenant that already holds a range is refused another, even of the same size.
 - Quarantine applies to the tenant that released the range too, since a new container may have an old one's name.
 - Reservations may overlap each other and reach outside the pool. They're listed as they were given, and repeating one changes nothing. One that overlaps a leased or quarantined range is refused.
-- A confirmation names the tenant and the exact range that it released, and can't come before the release or be withdrawn. Repeating it is harmless, but is refused once the quarantine has ended and anything has been allocated or reserved since.
-- The waiting period runs from the release, by the host's clock. Setting the clock back makes the wait longer, and setting it forward makes it shorter.
+- A confirmation names the tenant and the exact range that it released, and can't come before the release or be withdrawn. Repeating it for the same release is harmless, but is refused once the quarantine has ended and anything has been allocated or reserved since.
+- The waiting period runs from the release, by the host's clock, and time spent waiting for the state file doesn't count. Setting the clock back makes the wait longer, and setting it forward makes it shorter.
 - "Quarantined space would make it fit" means that one unbroken gap would be large enough if every quarantine ended, confirmed or not.

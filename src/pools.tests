@@ -65,6 +65,15 @@ test "a name is one field of one line" {
   expect not is_valid_name(each("", "a b", "a:b", "a\nb", "a\tb", "\u{1b}[2J"))
 }
 
+test "no control character or line break can be anywhere in a name" {
+  for code in 0..0x2100 {
+    if code is 0..=0x20 | 0x3a | 0x7f..=0x9f | 0x2028 | 0x2029 {
+      c = Char.of(u32(code)) else panic("only surrogates aren't characters")
+      expect ["{c}", "{c}web", "w{c}b", "web{c}"].all(name => not is_valid_name(name))
+    }
+  }
+}
+
 // Returns a pool of 100-129 in which web has just released 110-119, with free IDs on both sides.
 fn pool_with_quarantine(waiting_period: WaitingPeriod = 1h) -> Pool {
   var pool = Pool.new(span(100, 129), waiting_period)
@@ -122,6 +131,25 @@ test "a confirmation has to name the tenant and the exact range that it released
   expect pool.confirm("web", each(span(110, 118), span(100, 129))) fails :not_in_quarantine
   held = pool.allocate("db", 5, start)
   expect pool.confirm("db", held) fails :not_in_quarantine
+}
+
+// The first case is an open question in NOTES.md.
+test "a confirmation that's repeated late only counts for a tenant of the same name" {
+  next: Tenant = each("web", "db")
+  var pool = Pool.new(span(100, 109), 0s)
+  range = pool.allocate("web", 10, start)
+  _ = pool.release("web", start)
+  pool.confirm("web", range)
+  expect pool.allocate(next, 10, start) == range
+  _ = pool.release(next, start)
+
+  if next == "web" {
+    pool.confirm("web", range)
+    expect pool.free_ranges(start) == [range]
+  } else {
+    expect pool.confirm("web", range) fails :not_in_quarantine
+    expect pool.free_ranges(start) == []
+  }
 }
 
 test "a second release doesn't restart the wait" {
