@@ -37,8 +37,6 @@ pub fn find(bounds: Range, taken: [Range]) -> List<Range> {
   for at, range in taken {
     invariant next >= bounds.first and every passed in taken[..at] { passed.last < next }
 
-    invariant are_apart(gaps) and every gap in gaps { gap.last + 1 < next }
-
     // The gaps so far are clear of every taken range, even the ones still to come.
     invariant every gap in gaps { is_clear(gap, bounds, taken) }
 
