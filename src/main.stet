@@ -153,8 +153,9 @@ fn main() -> u8 {
   }
 
   // These are the exit codes that README.md gives, for a command line that was understood.
-  claim if cli.read<Options> returned _ {
-    (result == 0) == (io.write_stdout returned _)
+  claim after cli.read<Options> returned _ {
+    run called
+      and (result == 0) == (io.write_stdout returned _)
       and (result == 0 or result == 6) == (run returned _)
       and (result == 1 or result == 3 or result == 4) == (run failed Refusal(_))
       and (result == 3) == (run failed Refusal(:no_room))
