@@ -38,7 +38,7 @@ A range is written FIRST-LAST, and includes both ends. A real pool would wait lo
 | 2 | The command line is wrong. |
 | 3 | No gap is large enough, and quarantined space wouldn't make it fit. |
 | 4 | No gap is large enough, but quarantined space would make it fit. |
-| 5 | The state file is missing, damaged, hard-linked or can't be written, or `init` found one there. |
+| 5 | The state file is missing, damaged, hard-linked or can't be written or synced, or `init` found one there. |
 | 6 | It's done and saved, but the output was lost. |
 
 Codes 1 to 4 mean that nothing changed. After a crash or a failing disk, `list` shows whether the change was made. Commands that change the same file take turns. With all 32-bit IDs leased in ranges of 65,536, the file has 7 MB and a command takes under a tenth of a second.
@@ -71,19 +71,38 @@ A call that's refused fails with a `Refusal`. `range_of`, `blocks_in_force` and 
 
 ## What's proved
 
-For every pool, every series of requests and whatever times are passed in:
+Of the library, for every pool, every series of requests and whatever times are passed in:
 
-- A leased or quarantined range is inside the pool, and overlaps no reservation and no other such range. A pool that's read from a file is refused unless that holds.
+- A leased or quarantined range is inside the pool, and overlaps no reservation and no other such range.
 - A tenant gets exactly as many IDs as it asked for, in the lowest range that fits, and keeps them until it's released. A reserved ID is never given out.
 - A released ID isn't given out or reserved until its range has been confirmed and the whole waiting period has passed.
 - A tenant that holds nothing is refused only if no gap is large enough, counting ranges whose quarantine has ended. The refusal says truly whether quarantined space would have made it fit.
 - A refused request leaves the pool as it was, and gives the right reason. `already_holds` names the range that the tenant holds, and `in_use` names the lowest lease or unfinished quarantine that the reservation overlaps.
+
+Of the state file:
+
 - The JSON that's written for a pool reads back as the same pool.
-- No index or sum in this project's code can go out of range.
+- A pool that's read has exactly the fields that were parsed from its file, and is refused unless the first rule above holds. A file that's missing or can't be parsed is never taken for a pool.
+- No change is saved unless the file was seen, during that change's turn, to have no second hard link.
+
+Of the command, once its arguments have been parsed:
+
+- `init` saves a pool with just the bounds, period and reservations that it was given. Any other change saves just what the library makes of the pool that it read, at a time that it took from the clock after reading it. `list` and a refused command save nothing.
+- A change prints nothing on standard output, and doesn't exit with 0, until its save has succeeded. `allocate` prints the range that the tenant has in the saved pool, and `release` prints the range that it held, which the saved pool has in quarantine.
+- Codes 1, 3 and 4 are the library's own refusal of that request, with 3 and 4 as in the table. Code 6 means that the command succeeded.
+- `list` has a line for each reservation, lease and unfinished quarantine, lowest first. Its free ranges are exactly what could be allocated. No ID of the pool is left out, and only reservations overlap.
+
+No index or sum in the library or the command can go out of range.
+
+**Where the proofs stop.** They end at calls to Stet's standard library, and trust it to parse the arguments, to read the clock, and to save the bytes that it's given, all or nothing and one command at a time. They don't say that the file can be read or saved, so a command that always exited with 5 would satisfy them.
 
 ## What's only tested
 
-- The command: its arguments, output and exit codes, and that it passes the library the real time.
-- That a kill, a power loss or a failing disk leaves the old state or the new one, and that commands that run at once lose nothing.
+- That a valid command succeeds, how its arguments are parsed, and the wording of its messages and of each line that `list` prints. Generated requests are run through the library and through the command, and every answer and listing is compared with a model that tracks every ID.
+- That a kill, a power loss or a failing disk leaves the old state or the new one, and that what `list` or a refusal reports after a kill survives a power loss. These run on a simulated disk.
+- That commands that run at once lose nothing, and that the time spent waiting for another one doesn't count toward a quarantine.
+- Which names a tenant may have.
+
+Names, IDs and counts are checked at run time, as they're read from the command line or the file.
 
 Nothing checks that the host's clock is right, or that a confirmation is true. The state file has no checksum, so an edit that leaves it a valid pool is believed.
