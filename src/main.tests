@@ -211,6 +211,13 @@ test "a lease whose output is lost is still saved" with scenarios {
 // A command has fewer file operations than this.
 const max_operations = 30
 
+// Runs a command, and kills it if it gets as far as this file operation.
+fn kill_at(operation: Int, command: Str) {
+  (_, killed) =
+    sim.pause_at_file_operation(operation, 1m, () => subids(command), caller => sim.kill(caller))
+  if operation == max_operations { expect killed is none }  // So no operation was left out.
+}
+
 test "what's reported after a crash survives a power loss" with scenarios {
   operation = each(1..=max_operations)
   state = each("pool.json", "elsewhere/link.json")
@@ -224,18 +231,23 @@ test "what's reported after a crash survives a power loss" with scenarios {
       io.sync("elsewhere")
     })
 
-    (_, killed) = sim.pause_at_file_operation(
-      operation,
-      1m,
-      () => subids("allocate mail 5"),
-      caller => sim.kill(caller),
-    )
-    if operation == max_operations { expect killed is none }  // So no operation was left out.
-
+    kill_at(operation, "allocate mail 5")
     reported = run_command("--state {state} {report}")
     expect reported.exit_code != 5
     scenarios.power_loss()
     expect subids(report) == reported
+  })
+}
+
+test "a pool that a second init finds survives a power loss" with scenarios {
+  operation = each(1..=max_operations)
+  scenarios.run(main, autostart: false, () => {
+    kill_at(operation, "init 0-9 --wait 1h")
+    expect [printed(""), failed(5, `"pool.json": it already exists`)].has(
+      subids("init 0-9 --wait 1h")
+    )
+    scenarios.power_loss()
+    expect subids("list") == printed("0-9 10 free\n")
   })
 }
 
