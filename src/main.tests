@@ -213,8 +213,12 @@ const max_operations = 30
 
 // Runs a command, and kills it if it gets as far as this file operation.
 fn kill_at(operation: Int, command: Str) {
-  (_, killed) =
-    sim.pause_at_file_operation(operation, 1m, () => subids(command), caller => sim.kill(caller))
+  (_, killed) = sim.pause_at_file_operation(
+    operation,
+    1m,
+    () => run_command(command),
+    caller => sim.kill(caller),
+  )
   if operation == max_operations { expect killed is none }  // So no operation was left out.
 }
 
@@ -231,7 +235,7 @@ test "what's reported after a crash survives a power loss" with scenarios {
       io.sync("elsewhere")
     })
 
-    kill_at(operation, "allocate mail 5")
+    kill_at(operation, "--state pool.json allocate mail 5")
     reported = run_command("--state {state} {report}")
     expect reported.exit_code != 5
     scenarios.power_loss()
@@ -242,12 +246,35 @@ test "what's reported after a crash survives a power loss" with scenarios {
 test "a pool that a second init finds survives a power loss" with scenarios {
   operation = each(1..=max_operations)
   scenarios.run(main, autostart: false, () => {
-    kill_at(operation, "init 0-9 --wait 1h")
+    kill_at(operation, "--state pool.json init 0-9 --wait 1h")
     expect [printed(""), failed(5, `"pool.json": it already exists`)].has(
       subids("init 0-9 --wait 1h")
     )
     scenarios.power_loss()
     expect subids("list") == printed("0-9 10 free\n")
+  })
+}
+
+test "a power loss never undoes the file that a command found or left" with scenarios {
+  set_time_limit(120s)
+  operation = each(1..=max_operations)
+  (state, killed) = each(
+    ("new.json", "init 100-199 --wait 1h"),
+    ("pool.json", "reserve 170-179"),
+    ("pool.json", "allocate mail 5"),
+    ("pool.json", "release db"),
+    ("pool.json", "confirm web 130-159"),
+  )
+
+  // Depending on where the kill came, the repeat is a change, a refusal or a save of the same
+  // bytes.
+  next = each(killed, "list")
+  with_pool(() => {
+    kill_at(operation, "--state {state} {killed}")
+    _ = run_command("--state {state} {next}")
+    contents = scenarios.read_file(state)
+    scenarios.power_loss()
+    expect scenarios.read_file(state) == contents
   })
 }
 

@@ -30,6 +30,13 @@ pub fn create(path: Path, pool: Pool) {
   claim before io.save_new(file, contents) { file == path and contents == encode(pool).bytes }
   claim if succeeds { io.save_new returned _ }
 
+  // A file that's found there is synced, or else the failure to sync it is what's reported.
+  claim after io.save_new failed io.Error { reason: :exists, .. } {
+    is_synced(path)
+      or (any file_details.resolve_link(_) failed error { fails io.Error(error) })
+      or any io.sync_parent(_) failed error { fails io.Error(error) }
+  }
+
   io.save_new(path, encode(pool))
 }
 
