@@ -19,7 +19,7 @@
 - IDs run from 0 to 4294967294. The administrator chooses the pool, and nothing keeps it from including 0 or the host's own users.
 - The pool's bounds and waiting period are fixed when it's created. The period may be zero, and a confirmation is still needed then.
 - A tenant's name can't be empty, or have a space, a colon or a control character. Names are compared exactly.
-- `list` and a refusal sync the state file's folder before they report, in case a killed command didn't. If that fails, they exit with 5.
+- `list`, a refusal and an `init` that finds a file sync the state file's folder before they report, in case a killed command didn't. If that fails, they exit with 5.
 - A tenant that already holds a range is refused another, even of the same size.
 - Quarantine applies to the tenant that released the range too, since a new container may have an old one's name.
 - Reservations may overlap each other and reach outside the pool. They're listed as they were given, and repeating one changes nothing. One that overlaps a leased or quarantined range is refused.

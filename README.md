@@ -99,7 +99,7 @@ No index or sum in the library or the command can go out of range.
 ## What's only tested
 
 - That a valid command succeeds, how its arguments are parsed, and the wording of its messages and of each line that `list` prints. Generated requests are run through the library and through the command, and every answer and listing is compared with a model that tracks every ID.
-- That a kill, a power loss or a failing disk leaves the old state or the new one, and that what `list` or a refusal reports after a kill survives a power loss. These run on a simulated disk.
+- That a kill, a power loss or a failing disk leaves the old state or the new one, and that what `list`, a refusal or a repeated command reports after a kill survives a power loss. These run on a simulated disk.
 - That commands that run at once lose nothing, and that the time spent waiting for another one doesn't count toward a quarantine.
 - Which names a tenant may have.
 

@@ -24,9 +24,9 @@ pub data Damaged { reason: Text }
 // give out the same IDs again.
 pub data HardLinked {}
 
-// Saves a new pool. Fails with `:exists` if the file is already there.
+// Saves a new pool. Fails with `:exists` if a file is already there, which is then durable too.
 pub fn create(path: Path, pool: Pool) {
-  claim never uses files except [io.save_new]
+  claim never uses files except [files.read, io.save_new, io.sync_parent]
   claim before io.save_new(file, contents) { file == path and contents == encode(pool).bytes }
   claim if succeeds { io.save_new returned _ }
 
@@ -37,7 +37,10 @@ pub fn create(path: Path, pool: Pool) {
       or any io.sync_parent(_) failed error { fails io.Error(error) }
   }
 
-  io.save_new(path, encode(pool))
+  io.save_new(path, encode(pool)) catch error {
+    if error.reason is :exists { finish_last_save(path) }
+    fail error
+  }
 }
 
 // Returns the saved pool, which a power loss can no longer undo.
@@ -88,7 +91,7 @@ pub fn update<T: Owned>(path: Path, change: pure fn(edit Pool, Moment) -> T fail
 }
 
 // A save that's still running, or was killed, may have renamed its file and not yet synced the
-// folder. Call this after reading the file, and before telling anyone what it held.
+// folder. Call this after looking at the file, and before telling anyone what was there.
 fn finish_last_save(path: Path) { io.sync_parent(file_details.resolve_link(path)) }
 
 // A symbolic link isn't a second name, since a save replaces the file that it leads to.
