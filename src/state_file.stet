@@ -68,6 +68,11 @@ pub fn update<T: Owned>(path: Path, change: pure fn(edit Pool, Moment) -> T fail
   claim if succeeds { io.update returned _ }
   claim if fails Refusal(_) { io.update never returned _ and is_synced(path) }
 
+  // A sync before its turn would miss a save that was killed while it waited.
+  claim if fails Refusal(_) {
+    after decode returned _ { is_synced(path) }
+  }
+
   var answer: T? = none
   io.update(path, contents => {
     // These are about one turn. `io.update` saves what it returns, and nothing if it fails.
