@@ -1,5 +1,5 @@
 #!/bin/sh
-# Adds the library to a new project, as its users do, and calls it from there.
+# Adds the library to a new project, as its users do, and tests it from there.
 set -eu
 
 library=$(cd "$(dirname "$0")/.." && pwd)
@@ -7,13 +7,40 @@ stet new caller tool empty
 cd caller
 stet add "$library" host/subids
 
-cat > src/main.stet <<'STET'
-import host/subids { Pool, Range }
+# Whatever the README shows has to work as it's written.
+sed -n '/^```stet$/,/^```$/p' "$library/README.md" | grep -v '^```' > src/readme.tests
+grep -q '^test ' src/readme.tests
 
-fn main() {
+# This uses the types and calls that the README's example doesn't.
+cat > src/main.tests <<'STET'
+import json { Json }
+import host/subids { Block, Count, Id, Pool, Quarantine, Range, Refusal, Status, Tenant, WaitingPeriod }
+
+data Stored { bounds: Range, blocks: List<Block> }
+
+Stored is Json
+
+test "a caller can check its input" {
+  expect Tenant.of("a:b") is none and Count.of(0) is none and Id.of(-1) is none
+  expect WaitingPeriod.of(0s - 1s) is none
+  expect Range.read("1-2") == Range { first: 1, last: 2 }
+}
+
+test "a caller can store a pool its own way, and read it" {
+  now = Moment.epoch()
   var pool = Pool.new(Range { first: 100, last: 199 }, 1h)
-  Console.print("{pool.allocate("web", 10, Clock.now())}")
+  web = pool.allocate("web", 10, now)
+  db = pool.allocate("db", 10, now)
+  _ = pool.release("web", now)
+
+  stored = json.decode<Stored>(json.encode(Stored { bounds: pool.bounds, blocks: pool.blocks }))
+  var restored = Pool.restore(stored.bounds, pool.waiting_period, stored.blocks) else panic("unsound")
+  held = Quarantine { tenant: "web", released_at: now, is_confirmed: false }
+  expect restored.blocks_in_force(now)[0] == Block { range: web, status: Status.quarantined(held) }
+  expect restored.range_of("db") == db
+  expect restored.free_ranges(now) == [Range { first: 120, last: 199 }]
+  expect restored.release("web", now) fails Refusal.holds_nothing
 }
 STET
 
-test "$(stet run)" = 100-109
+stet test
