@@ -47,11 +47,10 @@ A pool has to live in one file. Symbolic links to it are fine. A file with a sec
 
 ## The library
 
-src/pools.stet is the allocator, and src/ids.stet has its `Range`. They use no files and no clock, so you pass in the time. Import them by their paths, as this does from src/:
+Add it to your Stet project with `stet add DIR host/subids`, where DIR is this folder and `host` is a scope that you choose. It uses no files and no clock, so it needs no grants, and you pass in the time.
 
 ```stet
-import ./ids { Range }
-import ./pools { Pool }
+import host/subids { Pool, Range }
 
 test "a released range is reused after its quarantine" {
   now = Moment.from_seconds(1_800_000_000)
@@ -67,7 +66,9 @@ test "a released range is reused after its quarantine" {
 }
 ```
 
-A call that's refused fails with a `Refusal`. `range_of`, `blocks_in_force` and `free_ranges` read a pool. src/state_file.stet keeps one in a JSON file, with `create`, `load` and `update`. To store it your own way, save its three fields and pass them to `Pool.restore`.
+A call that's refused fails with a `Refusal`. `range_of`, `blocks_in_force` and `free_ranges` read a pool. To store one, save its three fields and pass them to `Pool.restore`. Check a name or a count from outside with `Tenant.of` or `Count.of`, since passing a bad one panics.
+
+subids.stet lists the library's types, and src/pools.stet is the allocator. The state file, in src/state_file.stet, belongs to the command and isn't part of the package.
 
 ## What's proved
 
