@@ -2,6 +2,10 @@
 # Runs each command on the whole ID space, filled with the usual ranges of 65,536 IDs.
 set -eu
 
+# Each command needs about a tenth of a second, unless its work grows faster than the pool. This
+# limits CPU time, so a busy machine passes too.
+ulimit -t 3
+
 subids() { "$PROGRAM" --state pool.json "$@"; }
 
 expect_equal() {
@@ -34,3 +38,36 @@ subids confirm tenant65534 4294836224-4294901759
 subids reserve 4294967294-4294967294
 expect_equal "$(subids allocate web 131070)" web:4294836224:131070
 expect_equal "$(subids list | grep -c ' leased ')" 65534
+
+# Makes one of each change to a pool whose highest IDs are free.
+change_and_list() {
+  expect_exit 3 allocate web 4294967295
+  subids reserve 4294967294-4294967294
+  subids allocate web 65536 > lease
+  subids confirm web "$(subids release web)"
+  expect_equal "$(subids list | grep -c "$1")" "$2"
+}
+
+# The same goes for a pool that's full of quarantines, whether they've ended or not.
+for is_confirmed in false true; do
+  awk -v is_confirmed=$is_confirmed 'BEGIN {
+    printf "{\"bounds\":\"0-4294967294\",\"waiting_seconds\":0,"
+    printf "\"blocks\":[{\"range\":\"0-65535\",\"status\":\"reserved\"}"
+    for (n = 1; n < 65534; n++) {
+      printf ",{\"range\":\"%.0f-%.0f\",", n * 65536, n * 65536 + 65535
+      printf "\"status\":{\"quarantined\":{\"tenant\":\"tenant%d\",", n
+      printf "\"released_at\":\"2020-01-01T00:00:00Z\",\"is_confirmed\":%s}}}", is_confirmed
+    }
+    print "]}"
+  }' > pool.json
+  change_and_list quarantined "$(if $is_confirmed; then echo 0; else echo 65533; fi)"
+done
+
+# And for about as many reservations as a command line holds, apart or nested, in either order.
+for order in '2 2 80000' '80000 -2 2'; do
+  for range in '&-&' '1-&'; do
+    rm pool.json
+    subids init 0-4294967294 --wait 0s $(seq $order | sed "s/.*/--reserve=$range/")
+    change_and_list reserved 40001
+  done
+done
