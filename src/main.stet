@@ -95,14 +95,7 @@ fn run(path: Path, command: Command) -> Text {
 
   match command {
     :init(bounds, init) => {
-      var pool = Pool.new(bounds, init.wait)
-      for at, range in init.reserve {
-        invariant is_new_pool(pool, bounds, init.wait, init.reserve[..at])
-
-        pool.reserve(range, Clock.now())
-      }
-
-      state_file.create(path, pool)
+      state_file.create(path, Pool.new(bounds, init.wait, init.reserve))
       ""
     }
     :reserve(range) => {

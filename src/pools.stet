@@ -58,11 +58,16 @@ pub Refusal is Shown {
   }
 }
 
-pub fn Pool.new(bounds: Range, waiting_period: WaitingPeriod) -> Pool {
+// Passing many reservations here is much quicker than calling `reserve` for each.
+pub fn Pool.new(bounds: Range, waiting_period: WaitingPeriod, reserved: [Range] = []) -> Pool {
   claim result.bounds == bounds and result.waiting_period == waiting_period
-  claim result.blocks.is_empty()
+  claim every block: Block {
+    result.blocks.has(block) == (block.status is :reserved and reserved.has(block.range))
+  }
 
-  Pool { bounds, waiting_period, blocks: [] }
+  var ranges = Set.of(reserved).keys()
+  ranges.sort_by_int(range => range.first)
+  Pool { bounds, waiting_period, blocks: ranges.map(range => Block { range, status: :reserved }) }
 }
 
 // Rebuilds a pool from its fields, such as ones that were saved. Returns none if they break a rule.

@@ -55,6 +55,16 @@ test "reserving the same range again changes nothing" {
   expect pool.blocks.size == 1
 }
 
+// These are few enough that ranges often repeat, or begin at the same ID.
+type FewIds = Int where 0 <= it <= 3
+
+test "a new pool's reservations are as if each was made in turn" (ends: List<(FewIds, FewIds)>) {
+  reserved = ends.map(((a, b)) => span(min(a, b), max(a, b)))
+  var pool = Pool.new(span(1, 2), 1h)
+  for range in reserved { pool.reserve(range, start) }
+  expect Pool.new(span(1, 2), 1h, reserved).blocks == pool.blocks
+}
+
 test "one tenant can hold every ID that there is" {
   var pool = Pool.new(span(0, ids.max_id), 1h)
   expect pool.allocate("web", ids.max_id + 1, start) == span(0, ids.max_id)
