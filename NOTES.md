@@ -3,6 +3,10 @@
 ## Open questions
 - **May the administrator confirm before the waiting period is over?** The spec asks for both and gives no order, so either order is accepted. A process that outlived its container could still write files after an early confirmation.
 - **Should a confirmation say which release it's for?** It names only a tenant and a range. If a tenant of the same name gets the same range again and releases it, an old confirmation that's repeated then counts for the new release. Telling them apart would take another argument to `confirm`.
+- **Can the host's clock be trusted?** It is today. If it's behind by more than the waiting period at a release, and is then corrected, the wait is over at once. If it's briefly ahead while anything is allocated or reserved, confirmed ranges leave quarantine for good. A confirmation is still needed. Refusing changes while the clock is earlier than the last one saved would catch some of this, but one jump forward would then block the pool.
+- **Should a pool be tied to one file?** A copy of the state file, or a hard link that's made during a save, is a second pool that gives out the same IDs. Saving the file's path in it would catch both, though not a restored backup, and moving a pool would then need a command.
+- **May a quarantined range be reserved?** It's refused, since no range may overlap a reservation. So to retire one for good, the administrator either never confirms it, or has to reserve it after its quarantine ends and before someone is given it.
+- **Should a pool be allowed to include ID 0, or the host's own users?** It is, unless they're reserved, so a mistyped `init` can give a container root's ID. The alternative is a lowest ID that takes an option to override.
 - **Can a reservation be taken back?** The spec doesn't say so, and there's no way to. Reserved IDs may own files too, so they would have to pass through quarantine.
 - **May a tenant hold several ranges?** The spec says that each container borrows "a block", so a tenant holds one at a time.
 
@@ -16,9 +20,9 @@
 7. No command turns one pool into two. A state file that has a second hard link isn't changed.
 
 ## Other rules
-- IDs run from 0 to 4294967294. The administrator chooses the pool, and nothing keeps it from including 0 or the host's own users.
+- IDs run from 0 to 4294967294.
 - The pool's bounds and waiting period are fixed when it's created. The period may be zero, and a confirmation is still needed then.
-- A tenant's name can't be empty, or have a space, a colon or a control character. Names are compared exactly.
+- A tenant's name can't be empty, or have a space, a colon or a control character. Names are compared exactly. One that begins with `-` has to come after `--` on the command line.
 - `list`, a refusal and an `init` that finds a file sync the state file's folder before they report, in case a killed command didn't. If that fails, they exit with 5.
 - A tenant that already holds a range is refused another, even of the same size.
 - Quarantine applies to the tenant that released the range too, since a new container may have an old one's name.

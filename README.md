@@ -31,6 +31,8 @@ mail:166536:100000
 
 A range is written FIRST-LAST, and includes both ends. A real pool would wait longer, as in `--wait 7d`. `reserve FIRST-LAST` adds a reservation later. `allocate` takes the lowest gap that fits, and prints a line in the form of /etc/subuid. The command never reads or edits that file, and doesn't look for leftover files.
 
+Don't queue or replay a `confirm`. It names only a tenant and a range, so if that name has leased and released the same range again, it counts for the new release.
+
 | Exit code | Meaning |
 |-|-|
 | 0 | It's done, and saved. |
@@ -66,7 +68,7 @@ test "a released range is reused after its quarantine" {
 }
 ```
 
-A call that's refused fails with a `Refusal`. `range_of`, `blocks_in_force` and `free_ranges` read a pool. To store one, save its three fields and pass them to `Pool.restore`. Check a name or a count from outside with `Tenant.of` or `Count.of`, since passing a bad one panics.
+A call that's refused fails with a `Refusal`. `reserve` and `allocate` take time in proportion to the number of ranges in the pool, so pass a long list of reservations to `Pool.new`. `range_of`, `blocks_in_force` and `free_ranges` read a pool. To store one, save its three fields and pass them to `Pool.restore`. Check a name or a count from outside with `Tenant.of` or `Count.of`, since passing a bad one panics.
 
 subids.stet lists the library's types, and src/pools.stet is the allocator. The state file, in src/state_file.stet, belongs to the command and isn't part of the package.
 
@@ -76,7 +78,7 @@ Of the library, for every pool, every series of requests and whatever times are 
 
 - A leased or quarantined range is inside the pool, and overlaps no reservation and no other such range.
 - A tenant gets exactly as many IDs as it asked for, in the lowest range that fits, and keeps them until it's released. A reserved ID is never given out.
-- A released ID isn't given out or reserved until its range has been confirmed and the whole waiting period has passed.
+- A released ID isn't given out or reserved until its range has been confirmed and the whole waiting period has passed, going by those times.
 - A tenant that holds nothing is refused only if no gap is large enough, counting ranges whose quarantine has ended. The refusal says truly whether quarantined space would have made it fit.
 - A refused request leaves the pool as it was, and gives the right reason. `already_holds` names the range that the tenant holds, and `in_use` names the lowest lease or unfinished quarantine that the reservation overlaps.
 
@@ -85,6 +87,7 @@ Of the state file:
 - The JSON that's written for a pool reads back as the same pool.
 - A pool that's read has exactly the fields that were parsed from its file, and is refused unless the first rule above holds. A file that's missing or can't be parsed is never taken for a pool.
 - No change is saved unless the file was seen, during that change's turn, to have no second hard link.
+- The file's folder is synced after the file has been looked at, and before `list`, a refusal or an `init` that finds it there reports on it.
 
 Of the command, once its arguments have been parsed:
 
@@ -102,7 +105,8 @@ No index or sum in the library or the command can go out of range.
 - That a valid command succeeds, how its arguments are parsed, and the wording of its messages and of each line that `list` prints. Generated requests are run through the library and through the command, and every answer and listing is compared with a model that tracks every ID.
 - That a kill, a power loss or a failing disk leaves the old state or the new one, and that what `list`, a refusal or a repeated command reports after a kill survives a power loss. These run on a simulated disk.
 - That commands that run at once lose nothing, and that the time spent waiting for another one doesn't count toward a quarantine.
-- Which names a tenant may have.
+- Which names a tenant may have, and that a repeated reservation is kept once.
+- That every command is quick on a full pool, and that another project can add the library and run the example above.
 
 Names, IDs and counts are checked at run time, as they're read from the command line or the file.
 

@@ -213,7 +213,8 @@ pub fn Pool.release(edit self, tenant: Tenant, now: Moment) -> Range fails Refus
 }
 
 // Records the administrator's word that the files in a released range are gone. It takes the tenant
-// too, so that a confirmation that's repeated late can't clear the same IDs for a later tenant.
+// too, so that a confirmation that's repeated late can't clear the same IDs for a tenant of another
+// name. It does count for a later release of the same range under the same name.
 pub fn Pool.confirm(edit self, tenant: Tenant, range: Range) fails Refusal {
   claim succeeds == any block in old @blocks {
     block.range == range and block.status is :quarantined(held) and held.tenant == tenant
