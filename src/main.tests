@@ -45,6 +45,21 @@ test "a range is reused once it has waited and been confirmed, in either order" 
   })
 }
 
+test "a confirmation that's repeated late doesn't clear a later release" with scenarios {
+  scenarios.run(main, autostart: false, () => {
+    expect subids("init 100000-165535 --wait 0s") == printed("")
+    expect subids("allocate db 65536") == printed("db:100000:65536\n")
+    released = subids("release db")
+    confirmation = "confirm db {released.stdout.trim()}"
+    expect subids(confirmation) == printed("")
+
+    expect subids("allocate db 65536") == printed("db:100000:65536\n")
+    expect subids("release db").exit_code == 0
+    expect subids(confirmation).exit_code == 1
+    expect subids("allocate web 65536").exit_code == 4
+  })
+}
+
 test "a waiting period may be given in days, with several reservations" with scenarios {
   scenarios.run(main, autostart: false, () => {
     expect subids("init 0-9 --wait 7d --reserve 8-20 --reserve 0-1") == printed("")
