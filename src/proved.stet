@@ -79,6 +79,26 @@ pub fn unconfirmed_id_is_never_given(
   true
 }
 
+// Nobody inherits a released ID because an earlier release is confirmed, whatever came between the
+// two, and even if the same name had the same range both times.
+pub fn old_confirmation_never_counts(
+  take pool: Pool,
+  first: (Tenant, Moment),
+  between: [Request],
+  second: (Tenant, Moment),
+  next: Request,
+  id: Id,
+) -> Bool {
+  claim result
+
+  earlier = pool.release(first.0, first.1) catch _ { return true }
+  for request in between { _ = gives_out(edit pool, request, id) }
+  later = pool.release(second.0, second.1) catch _ { return true }
+
+  pool.confirm(first.0, earlier) catch _ {}
+  not (gives_out(edit pool, next, id) and later.has(id))
+}
+
 // Nobody inherits a released ID during the waiting period, whatever is confirmed.
 pub fn waiting_id_is_never_given(
   take pool: Pool,
