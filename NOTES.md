@@ -2,7 +2,6 @@
 
 ## Open questions
 - **May the administrator confirm before the waiting period is over?** The spec asks for both and gives no order, so either order is accepted. A process that outlived its container could still write files after an early confirmation.
-- **Should a confirmation say which release it's for?** It names only a tenant and a range. If a tenant of the same name gets the same range again and releases it, an old confirmation that's repeated then counts for the new release. Telling them apart would take another argument to `confirm`.
 - **Can the host's clock be trusted?** It is today. If it's behind by more than the waiting period at a release, and is then corrected, the wait is over at once. If it's briefly ahead while anything is allocated or reserved, confirmed ranges leave quarantine for good. A confirmation is still needed. Refusing changes while the clock is earlier than the last one saved would catch some of this, but one jump forward would then block the pool.
 - **Should a pool be tied to one file?** A copy of the state file, or a hard link that's made during a save, is a second pool that gives out the same IDs. Saving the file's path in it would catch both, though not a restored backup, and moving a pool would then need a command.
 - **May a quarantined range be reserved?** It's refused, since no range may overlap a reservation. So to retire one for good, the administrator either never confirms it, or has to reserve it after its quarantine ends and before someone is given it.
@@ -18,6 +17,7 @@
 5. A request that's refused changes nothing.
 6. What a command has reported is never forgotten, even if the host crashes or two commands run at once. A state file that can't be read is never taken for an empty pool.
 7. No command turns one pool into two. A state file that has a second hard link isn't changed.
+8. A confirmation counts only for the release that it names. No pool gives out a release number twice, even after the earlier range has been reused.
 
 ## Other rules
 - IDs run from 0 to 4294967294.
@@ -27,6 +27,7 @@
 - A tenant that already holds a range is refused another, even of the same size.
 - Quarantine applies to the tenant that released the range too, since a new container may have an old one's name.
 - Reservations may overlap each other and reach outside the pool. They're listed as they were given, and repeating one changes nothing. One that overlaps a leased or quarantined range is refused.
-- A confirmation names the tenant and the exact range that it released, and can't come before the release or be withdrawn. Repeating it for the same release is harmless, but is refused once the quarantine has ended and anything has been allocated or reserved since.
+- A refused request takes no release number. Numbers end at 2^56 - 1, and a pool that has used them all refuses a release. A state file whose next number isn't above all of its quarantines' is damaged.
+- A confirmation names the tenant, the exact range and the number of one quarantine, and can't come before the release or be withdrawn. Repeating it for the same release is harmless, but is refused once the quarantine has ended and anything has been allocated or reserved since.
 - The waiting period runs from the release, by the host's clock, and time spent waiting for the state file doesn't count. Setting the clock back makes the wait longer, and setting it forward makes it shorter.
 - "Quarantined space would make it fit" means that one unbroken gap would be large enough if every quarantine ended, confirmed or not.

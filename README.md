@@ -15,15 +15,15 @@ web:101000:65536
 $ subids -s pool.json allocate db 65536
 db:166536:65536
 $ subids -s pool.json release db
-166536-232071
+166536-232071 1
 $ subids -s pool.json allocate mail 100000
 subids: no gap is large enough, but quarantined space would make it fit
 $ subids -s pool.json list
 100000-100999 1000 reserved
 101000-166535 65536 leased web
-166536-232071 65536 quarantined db unconfirmed wait-ends=2027-01-06T09:00:02.000Z
+166536-232071 65536 quarantined db unconfirmed wait-ends=2027-01-06T09:00:02.000Z release=1
 232072-299999 67928 free
-$ subids -s pool.json confirm db 166536-232071
+$ subids -s pool.json confirm db 166536-232071 1
 $ sleep 2
 $ subids -s pool.json allocate mail 100000
 mail:166536:100000
@@ -31,7 +31,7 @@ mail:166536:100000
 
 A range is written FIRST-LAST, and includes both ends. A real pool would wait longer, as in `--wait 7d`. `reserve FIRST-LAST` adds a reservation later. `allocate` takes the lowest gap that fits, and prints a line in the form of /etc/subuid. The command never reads or edits that file, and doesn't look for leftover files.
 
-Don't queue or replay a `confirm`. It names only a tenant and a range, so if that name has leased and released the same range again, it counts for the new release.
+Each release takes the pool's next **release number**: 1, 2, 3 and so on, across all tenants. `release` prints it after the range, `list` shows it, and `confirm TENANT RANGE NUMBER` has to name it. So a `confirm` that's queued or retried can't count for a later release. In a state file from before releases were numbered, each quarantine has number 0, and the next number is 1.
 
 | Exit code | Meaning |
 |-|-|
@@ -60,15 +60,16 @@ test "a released range is reused after its quarantine" {
   pool.reserve(Range { first: 100_000, last: 100_999 }, now)
 
   range = pool.allocate("web", 65_536, now)
-  expect pool.release("web", now) == range
-  pool.confirm("web", range)
+  release = pool.release("web", now)
+  expect release.range == range and release.number == 1
+  pool.confirm("web", release)
 
   expect pool.allocate("db", 65_536, now + 23h) fails :room_is_quarantined
   expect pool.allocate("db", 65_536, now + 24h) == range
 }
 ```
 
-A call that's refused fails with a `Refusal`. `reserve` and `allocate` take time in proportion to the number of ranges in the pool, so pass a long list of reservations to `Pool.new`. `range_of`, `blocks_in_force` and `free_ranges` read a pool. To store one, save its three fields and pass them to `Pool.restore`. Check a name or a count from outside with `Tenant.of` or `Count.of`, since passing a bad one panics.
+A call that's refused fails with a `Refusal`. `reserve` and `allocate` take time in proportion to the number of ranges in the pool, so pass a long list of reservations to `Pool.new`. `range_of`, `blocks_in_force` and `free_ranges` read a pool. To store one, save its four fields, with each quarantine's `number`, and pass them to `Pool.restore`. For a pool that was stored before releases were numbered, pass 1 as `next_number`. Check a name or a count from outside with `Tenant.of` or `Count.of`, since passing a bad one panics.
 
 subids.stet lists the library's types, and src/pools.stet is the allocator. The state file, in src/state_file.stet, belongs to the command and isn't part of the package.
 

@@ -16,6 +16,8 @@ pub type Range = ids.Range
 pub type Pool = pools.Pool
 pub type Tenant = pools.Tenant
 pub type WaitingPeriod = pools.WaitingPeriod
+pub type ReleaseNumber = pools.ReleaseNumber
+pub type Release = pools.Release
 pub type Block = pools.Block
 pub type Status = pools.Status
 pub type Quarantine = pools.Quarantine

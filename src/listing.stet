@@ -65,7 +65,8 @@ fn describe(status: Status, waiting_period: Duration) -> Text {
     :leased(tenant) => "leased {tenant}"
     :quarantined(held) => {
       confirmation = if held.is_confirmed { "confirmed" } else { "unconfirmed" }
-      "quarantined {held.tenant} {confirmation} wait-ends={held.released_at + waiting_period}"
+      ends = held.released_at + waiting_period
+      "quarantined {held.tenant} {confirmation} wait-ends={ends} release={held.number}"
     }
   }
 }

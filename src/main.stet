@@ -7,7 +7,7 @@ import io
 import system
 import ./ids { Count, Range }
 import ./listing
-import ./pools { Pool, Refusal, Tenant, WaitingPeriod }
+import ./pools { Pool, Refusal, Release, ReleaseNumber, Tenant, WaitingPeriod }
 import ./state_file { Damaged, HardLinked }
 
 // Allocates ranges of subordinate user IDs, and quarantines the ones that are released.
@@ -20,8 +20,8 @@ type Command =
   | init(pool: Range, Init)  // create a pool of the IDs FIRST-LAST
   | reserve(range: Range)  // keep the IDs FIRST-LAST from ever being allocated
   | allocate(tenant: Tenant, count: Count)  // lease a range, and print it as TENANT:FIRST:COUNT
-  | release(tenant: Tenant)  // put a tenant's range in quarantine, and print it as FIRST-LAST
-  | confirm(tenant: Tenant, range: Range)  // confirm that the files in a released range are gone
+  | release(tenant: Tenant)  // quarantine a tenant's range, and print FIRST-LAST NUMBER
+  | confirm(tenant: Tenant, range: Range, number: ReleaseNumber)  // say a release's files are gone
   | list  // print every range, with its size and status
 
 data Init {
@@ -65,7 +65,7 @@ fn run(path: Path, command: Command) -> Text {
   claim if succeeds {
     match command {
       :init(_, _) => io.save_new returned _ and result == ""
-      :reserve(_) | :confirm(_, _) => io.update returned _ and result == ""
+      :reserve(_) | :confirm(_, _, _) => io.update returned _ and result == ""
       :allocate(tenant, count) => io.update returned _
         and last state_file.encode(saved) returned _
         and saved.range_of(tenant) is some(range)
@@ -75,8 +75,8 @@ fn run(path: Path, command: Command) -> Text {
         and last state_file.decode returned loaded
         and loaded.range_of(tenant) is some(range)
         and last state_file.encode(saved) returned _
-        and (any block in saved.blocks { block.range == range and block.status is :quarantined(_) })
-        and result == "{range}\n"
+        and awaits_confirmation(saved, tenant, range, loaded.next_number)
+        and result == "{range} {loaded.next_number}\n"
       :list => last state_file.load returned loaded
         and last Clock.now returned now
         and result == listing.text(loaded, now)
@@ -107,11 +107,11 @@ fn run(path: Path, command: Command) -> Text {
       "{tenant}:{range.first}:{range.size()}\n"
     }
     :release(tenant) => {
-      range = state_file.update(path, (edit pool, now) => pool.release(tenant, now))
-      "{range}\n"
+      release = state_file.update(path, (edit pool, now) => pool.release(tenant, now))
+      "{release.range} {release.number}\n"
     }
-    :confirm(tenant, range) => {
-      state_file.update(path, (edit pool, _) => pool.confirm(tenant, range))
+    :confirm(tenant, range, number) => {
+      state_file.update(path, (edit pool, _) => pool.confirm(tenant, Release { range, number }))
       ""
     }
     :list => listing.text(state_file.load(path), Clock.now())
@@ -123,6 +123,7 @@ fn failure_for(refusal: Refusal) -> Failure {
     :no_room => :no_room
     :room_is_quarantined => :room_is_quarantined
     :already_holds(_) | :in_use(_) | :holds_nothing | :not_in_quarantine => :refused
+    :wrong_number | :out_of_numbers => :refused
   }
 }
 
@@ -184,12 +185,22 @@ spec fn is_new_pool(pool: Pool, bounds: Range, wait: Duration, reserved: [Range]
   }
 }
 
+spec fn awaits_confirmation(pool: Pool, tenant: Tenant, range: Range, number: Int) -> Bool {
+  any block in pool.blocks {
+    block.range == range
+      and block.status is :quarantined(held)
+      and held.tenant == tenant
+      and held.number == number
+      and not held.is_confirmed
+  }
+}
+
 fn changed(take pool: Pool, command: Command, now: Moment) -> Pool {
   match command {
     :reserve(range) => pool.reserve(range, now)
     :allocate(tenant, count) => _ = pool.allocate(tenant, count, now)
     :release(tenant) => _ = pool.release(tenant, now)
-    :confirm(tenant, range) => pool.confirm(tenant, range)
+    :confirm(tenant, range, number) => pool.confirm(tenant, Release { range, number })
     :init(_, _) | :list => {}
   }
 

@@ -22,7 +22,7 @@ fn with_pool(scene: fn()) {
     expect subids("init 100-199 --wait 1h --reserve 100-109") == printed("")
     expect subids("allocate db 20") == printed("db:110:20\n")
     expect subids("allocate web 30") == printed("web:130:30\n")
-    expect subids("release web") == printed("130-159\n")
+    expect subids("release web") == printed("130-159 1\n")
     scene()
   })
 }
@@ -30,14 +30,14 @@ fn with_pool(scene: fn()) {
 test "a range is reused once it has waited and been confirmed, in either order" with scenarios {
   confirms_first = each(true, false)
   with_pool(() => {
-    if confirms_first { expect subids("confirm web 130-159") == printed("") }
+    if confirms_first { expect subids("confirm web 130-159 1") == printed("") }
     _ = tasks.sleep(if confirms_first { 59m } else { 1000h })
     expect subids("allocate mail 70").exit_code == 4
 
     if confirms_first {
       _ = tasks.sleep(1m)
     } else {
-      expect subids("confirm web 130-159") == printed("")
+      expect subids("confirm web 130-159 1") == printed("")
     }
 
     expect subids("list") == printed("100-109 10 reserved\n110-129 20 leased db\n130-199 70 free\n")
@@ -49,13 +49,13 @@ test "a confirmation that's repeated late doesn't clear a later release" with sc
   scenarios.run(main, autostart: false, () => {
     expect subids("init 100000-165535 --wait 0s") == printed("")
     expect subids("allocate db 65536") == printed("db:100000:65536\n")
-    released = subids("release db")
-    confirmation = "confirm db {released.stdout.trim()}"
+    expect subids("release db") == printed("100000-165535 1\n")
+    confirmation = "confirm db 100000-165535 1"
     expect subids(confirmation) == printed("")
 
     expect subids("allocate db 65536") == printed("db:100000:65536\n")
-    expect subids("release db").exit_code == 0
-    expect subids(confirmation).exit_code == 1
+    expect subids("release db") == printed("100000-165535 2\n")
+    expect subids(confirmation) == failed(1, "that range's quarantine has another release number")
     expect subids("allocate web 65536").exit_code == 4
   })
 }
@@ -65,8 +65,8 @@ test "a waiting period may be given in days, with several reservations" with sce
     expect subids("init 0-9 --wait 7d --reserve 8-20 --reserve 0-1") == printed("")
     expect subids("list") == printed("0-1 2 reserved\n2-7 6 free\n8-20 13 reserved\n")
     expect subids("allocate web 6") == printed("web:2:6\n")
-    expect subids("release web") == printed("2-7\n")
-    expect subids("confirm web 2-7") == printed("")
+    expect subids("release web") == printed("2-7 1\n")
+    expect subids("confirm web 2-7 1") == printed("")
 
     scenarios.move_clock(7 * 24h - 1s)
     expect subids("allocate db 1").exit_code == 4
@@ -82,12 +82,13 @@ test "a listing shows every kind of range" with scenarios {
     expect subids("list").stdout.lines() == [
       "100-109 10 reserved",
       "110-129 20 leased db",
-      "130-159 30 quarantined web unconfirmed wait-ends={ends}",
+      "130-159 30 quarantined web unconfirmed wait-ends={ends} release=1",
       "160-189 30 free",
       "190-250 61 reserved",
     ]
-    expect subids("confirm web 130-159") == printed("")
-    expect subids("list").stdout.contains("130-159 30 quarantined web confirmed wait-ends={ends}\n")
+    expect subids("confirm web 130-159 1") == printed("")
+    expect subids("list").stdout
+      .contains("130-159 30 quarantined web confirmed wait-ends={ends} release=1\n")
   })
 }
 
@@ -109,7 +110,11 @@ test "a refused command says why, and leaves the file as it was" with scenarios 
     ("allocate db 1", failed(1, "that tenant already holds 110-129")),
     ("reserve 159-170", failed(1, "that overlaps 130-159, which is leased or in quarantine")),
     ("release web", failed(1, "that tenant holds no range")),
-    ("confirm db 110-129", failed(1, "that tenant doesn't have exactly that range in quarantine")),
+    (
+      "confirm db 110-129 1",
+      failed(1, "that tenant doesn't have exactly that range in quarantine"),
+    ),
+    ("confirm web 130-159 0", failed(1, "that range's quarantine has another release number")),
     ("init 0-9 --wait 1h", failed(5, `"pool.json": it already exists`)),
   )
   with_pool(() => {
@@ -142,18 +147,18 @@ fn arguments_for(request: Request) -> Text {
     :reserve(range) => "reserve {range.first}-{range.last}"
     :allocate(name, count) => "allocate {name} {count}"
     :release(name) => "release {name}"
-    :confirm(name, range) => "confirm {name} {range.first}-{range.last}"
+    :confirm(name, range, number) => "confirm {name} {range.first}-{range.last} {number}"
   }
 }
 
 fn result_for(request: Request, answer: Answer) -> CommandResult {
   match answer {
     :done => printed("")
-    :range(range) => if request is :allocate(name, count) {
+    :range(range) => {
+      :allocate(name, count) = request else panic("only an allocation is answered with a range")
       printed("{name}:{range.first}:{count}\n")
-    } else {
-      printed("{range.first}-{range.last}\n")
     }
+    :numbered(range, number) => printed("{range.first}-{range.last} {number}\n")
     :refused(:no_room) => failed(3, "{Refusal.no_room}")
     :refused(:room_is_quarantined) => failed(4, "{Refusal.room_is_quarantined}")
     :refused(refusal) => failed(1, "{refusal}")
@@ -161,7 +166,9 @@ fn result_for(request: Request, answer: Answer) -> CommandResult {
 }
 
 // Each command takes a few milliseconds, and the model's clock only counts the waits.
-fn to_the_hour(listing: Str) -> List<Str> { listing.lines().map(line => line.cut(':').0) }
+fn to_the_hour(listing: Str) -> List<List<Str>> {
+  listing.lines().map(line => line.split(' ').map(word => word.cut(':').0))
+}
 
 test "a wrong command line exits with 2" with scenarios {
   command = each(
@@ -173,6 +180,11 @@ test "a wrong command line exits with 2" with scenarios {
     "reserve 5-4",
     "reserve 0-4294967295",
     "confirm web",
+    "confirm web 130-159",
+    "confirm web 130-159 -1",
+    "confirm web 130-159 1.0",
+    "confirm web 130-159 one",
+    "confirm web 130-159 ''",
     "init 0-9",
     "init 0-9 --wait=-1s",
   )
@@ -180,7 +192,7 @@ test "a wrong command line exits with 2" with scenarios {
 }
 
 test "a missing or damaged state file stops every command" with scenarios {
-  command = each("list", "reserve 1-2", "allocate web 1", "release web", "confirm web 1-2")
+  command = each("list", "reserve 1-2", "allocate web 1", "release web", "confirm web 1-2 1")
   scenarios.run(main, autostart: false, () => {
     expect subids(command) == failed(5, `"pool.json": no such file or folder`)
     expect scenarios.read_file("pool.json") is none
@@ -194,7 +206,7 @@ test "a missing or damaged state file stops every command" with scenarios {
 
 test "a state file with two hard links isn't changed until one is removed" with scenarios {
   name = each("pool.json", "hard.json", "symbolic.json")
-  change = each("allocate mail 5", "reserve 170-179", "release db", "confirm web 130-159")
+  change = each("allocate mail 5", "reserve 170-179", "release db", "confirm web 130-159 1")
   with_pool(() => {
     listed = subids("list")
     scenarios.main_host().run_function(() => {
@@ -278,7 +290,7 @@ test "a power loss never undoes the file that a command found or left" with scen
     ("pool.json", "reserve 170-179"),
     ("pool.json", "allocate mail 5"),
     ("pool.json", "release db"),
-    ("pool.json", "confirm web 130-159"),
+    ("pool.json", "confirm web 130-159 1"),
   )
 
   // Depending on where the kill came, the repeat is a change, a refusal or a save of the same
@@ -327,7 +339,7 @@ table Use        | arguments: Str {
   allocate       | "--state pool.json allocate mail 30"
   allocate_other | "--state pool.json allocate cache 30"
   reserve        | "--state pool.json reserve 165-169"
-  confirm        | "--state pool.json confirm web 130-159"
+  confirm        | "--state pool.json confirm web 130-159 1"
   init           | "--state new.json init 0-9 --wait 1h"
   init_other     | "--state new.json init 10-19 --wait 1h"
   list           | "--state pool.json list"

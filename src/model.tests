@@ -4,7 +4,7 @@
 import ./helpers { span }
 import ./ids { Range }
 import ./listing
-import ./pools { Block, Pool, Quarantine, Refusal }
+import ./pools { Block, Pool, Quarantine, Refusal, ReleaseNumber }
 
 // The pool is 2-13, so that reservations can reach outside it on both sides.
 const pool_first = 2
@@ -14,31 +14,33 @@ const wait_hours = 2
 pub type SmallId = Int where 0 <= it <= 15
 pub type SmallCount = Int where 1 <= it <= 13
 pub type Hours = Int where -1 <= it <= 3  // The clock may be set back.
+pub type SmallNumber = Int where 0 <= it <= 4
 pub type Name = web | db | mail
 
 pub type Step =
   | reserve(SmallId, SmallId)
   | allocate(Name, SmallCount)
   | release(Name)
-  | confirm(Name, SmallId)
+  | confirm(Name, SmallId, SmallNumber)
   | wait(Hours)
 
 pub type Request =
   | reserve(Range)
   | allocate(Name, SmallCount)
   | release(Name)
-  | confirm(Name, Range)
+  | confirm(Name, Range, ReleaseNumber)
 
-pub type Answer = done | range(Range) | refused(Refusal)
+pub type Answer = done | range(Range) | numbered(Range, ReleaseNumber) | refused(Refusal)
 
 // `lease` is the whole range that the ID was handed out in.
-data Release { name: Name, lease: Range, at: Moment, is_confirmed: Bool }
+data Release { name: Name, lease: Range, at: Moment, is_confirmed: Bool, number: ReleaseNumber }
 type Use = free | reserved | held(Name) | released(Release)
 
 pub type Model {
   pub readonly now: Moment,
   ids: List<Use> = List.filled(16, Use.free),
   reservations: List<Range> = [],  // as they were given
+  numbers_given: Size = 0,
 }
 
 pub fn Model.new(now: Moment) -> Model { Model { now } }
@@ -75,17 +77,28 @@ pub fn Model.begin(edit self, step: Step) -> List<Request> {
     :reserve(a, b) => [:reserve(span(min(a, b), min(max(a, b), min(a, b) + 3)))]
     :allocate(name, count) => [:allocate(name, count)]
     :release(name) => [:release(name)]
-    // This confirms the range that the ID was released in, first under a name that may be wrong.
-    :confirm(name, id) => if @ids[id] is :released(release) {
-      [:confirm(name, release.lease), :confirm(release.name, release.lease)]
-    } else {
-      [:confirm(name, span(id, id))]
-    }
+    :confirm(name, id, number) =>
+      @guesses(name, id, number).map(((a, b, c)) => Request.confirm(a, b, c))
     :wait(hours) => {
       @now += hours * 1h
       []
     }
   }
+}
+
+// Names the release that an ID is in, first with a name and then with a number that may be wrong.
+fn Model.guesses(
+  self,
+  name: Name,
+  id: SmallId,
+  number: SmallNumber,
+) -> List<(Name, Range, ReleaseNumber)> {
+  :released(release) = @ids[id] else return [(name, span(id, id), number)]
+  [
+    (name, release.lease, release.number),
+    (release.name, release.lease, number),
+    (release.name, release.lease, release.number),
+  ]
 }
 
 pub fn Model.answer(edit self, request: Request) -> Answer {
@@ -94,12 +107,15 @@ pub fn Model.answer(edit self, request: Request) -> Answer {
     :allocate(name, count) => @allocate(name, count)
     :release(name) => {
       lease = @held_by(name) else return :refused(:holds_nothing)
-      @mark(lease, :released(Release { name, lease, at: @now, is_confirmed: false }))
-      :range(lease)
+      @numbers_given += 1
+      number = @numbers_given
+      @mark(lease, :released(Release { name, lease, at: @now, is_confirmed: false, number }))
+      :numbered(lease, number)
     }
-    :confirm(name, range) => {
+    :confirm(name, range, number) => {
       :released(release) = copy @ids[range.first] else return :refused(:not_in_quarantine)
       if release.name != name or release.lease != range { return :refused(:not_in_quarantine) }
+      if release.number != number { return :refused(:wrong_number) }
       @mark(range, :released(Release { ..release, is_confirmed: true }))
       :done
     }
@@ -146,9 +162,9 @@ fn Model.tenant_block(self, id: Int) -> Block? {
   match @ids[id] {
     :free | :reserved => none
     :held(name) => Block { range: try @held_by(name), status: :leased(name.name) }
-    :released(Release { name, lease, at, is_confirmed }) => Block {
+    :released(Release { name, lease, at, is_confirmed, number }) => Block {
       range: lease,
-      status: :quarantined(Quarantine { tenant: name.name, released_at: at, is_confirmed }),
+      status: :quarantined(Quarantine { tenant: name.name, released_at: at, is_confirmed, number }),
     }
   }
 }
@@ -174,7 +190,8 @@ pub fn Model.listing(self) -> Text {
     if @ids[id] is :released(release) and release.lease.first == id and not @is_free(id) {
       word = if release.is_confirmed { "confirmed" } else { "unconfirmed" }
       ends = release.at + wait_hours * 1h
-      text += line(release.lease, "quarantined {release.name} {word} wait-ends={ends}")
+      status = "quarantined {release.name} {word} wait-ends={ends} release={release.number}"
+      text += line(release.lease, status)
     }
   }
 
@@ -192,8 +209,8 @@ fn ask(edit pool: Pool, request: Request, now: Moment) -> Answer {
     match request {
       :reserve(range) => pool.reserve(range, now)
       :allocate(name, count) => return :range(pool.allocate(name.name, count, now))
-      :release(name) => return :range(pool.release(name.name, now))
-      :confirm(name, range) => pool.confirm(name.name, range)
+      :release(name) => return numbered(pool.release(name.name, now))
+      :confirm(name, range, number) => pool.confirm(name.name, pools.Release { range, number })
     }
   } catch refusal {
     return :refused(refusal)
@@ -202,6 +219,8 @@ fn ask(edit pool: Pool, request: Request, now: Moment) -> Answer {
   :done
 }
 
+fn numbered(release: pools.Release) -> Answer { :numbered(release.range, release.number) }
+
 // Random steps seldom get as far as the end of a quarantine, so they may begin with some of these.
 pub const opening: List<Step> = [
   :allocate(:web, 3),
@@ -209,7 +228,7 @@ pub const opening: List<Step> = [
   :release(:web),
   :wait(1),
   :release(:db),
-  :confirm(:web, 2),
+  :confirm(:web, 2, 2),
 ]
 
 type OpeningSize = Int where 0 <= it <= 6

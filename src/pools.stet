@@ -16,8 +16,19 @@ fn is_valid_name(name: Str) -> Bool {
 
 pub type WaitingPeriod = Duration where it >= 0s, "can't be negative"
 
-// `is_confirmed` says whether the administrator has confirmed that the tenant's files are gone.
-pub data Quarantine { tenant: Tenant, released_at: Moment, is_confirmed: Bool }
+// A pool numbers its releases from 1, across all tenants, and never gives out a number twice. The
+// largest Size is never given out, since the pool would then have no next number.
+pub type ReleaseNumber = Size
+
+// One release of a range, as a confirmation has to name it.
+pub data Release { range: Range, number: ReleaseNumber }
+
+pub data Quarantine {
+  tenant: Tenant,
+  released_at: Moment,
+  is_confirmed: Bool,         // The administrator has confirmed that the tenant's files are gone.
+  number: ReleaseNumber = 0,  // One that was saved before releases were numbered has 0.
+}
 
 pub type Status = reserved | leased(Tenant) | quarantined(Quarantine)
 
@@ -30,11 +41,15 @@ pub type Pool {
   pub readonly bounds: Range,
   pub readonly waiting_period: WaitingPeriod,
   pub readonly blocks: List<Block>,
+  pub readonly next_number: ReleaseNumber,
 }
   claim is_sound(@bounds, @blocks)
+  claim is_unused(@next_number, @blocks)
   claim every method {
     @bounds == old @bounds and @waiting_period == old @waiting_period
   }
+
+  claim every method { @next_number >= old @next_number }
 
 // Why a request was refused. A refused request leaves the pool as it was.
 pub type Refusal =
@@ -44,6 +59,8 @@ pub type Refusal =
   | in_use(Block)         // A reservation would overlap this lease or quarantine.
   | holds_nothing         // The tenant has no range to release.
   | not_in_quarantine     // The tenant has no such range to confirm.
+  | wrong_number          // The tenant has that range in quarantine, under another release number.
+  | out_of_numbers        // The pool has given out every release number.
 
 pub Refusal is Shown {
   fn text(self) -> Text {
@@ -54,6 +71,8 @@ pub Refusal is Shown {
       :in_use(block) => "that overlaps {block.range}, which is leased or in quarantine"
       :holds_nothing => "that tenant holds no range"
       :not_in_quarantine => "that tenant doesn't have exactly that range in quarantine"
+      :wrong_number => "that range's quarantine has another release number"
+      :out_of_numbers => "the pool has run out of release numbers"
     }
   }
 }
@@ -61,25 +80,35 @@ pub Refusal is Shown {
 // Passing many reservations here is much quicker than calling `reserve` for each.
 pub fn Pool.new(bounds: Range, waiting_period: WaitingPeriod, reserved: [Range] = []) -> Pool {
   claim result.bounds == bounds and result.waiting_period == waiting_period
+  claim result.next_number == 1
   claim every block: Block {
     result.blocks.has(block) == (block.status is :reserved and reserved.has(block.range))
   }
 
   var ranges = Set.of(reserved).keys()
   ranges.sort_by_int(range => range.first)
-  Pool { bounds, waiting_period, blocks: ranges.map(range => Block { range, status: :reserved }) }
+  blocks = ranges.map(range => Block { range, status: :reserved })
+  Pool { bounds, waiting_period, blocks, next_number: 1 }
 }
 
 // Rebuilds a pool from its fields, such as ones that were saved. Returns none if they break a rule.
+// The blocks can't tell what `next_number` was, since a quarantine's is dropped after it ends.
 pub fn Pool.restore(
   bounds: Range,
   waiting_period: WaitingPeriod,
   take blocks: List<Block>,
+  next_number: ReleaseNumber,
 ) -> Pool? {
-  claim (result is not none) == is_sound(bounds, old blocks)
+  claim (result is not none)
+    == (is_sound(bounds, old blocks) and is_unused(next_number, old blocks))
   claim if result is some(pool) {
-    pool.bounds == bounds and pool.waiting_period == waiting_period and pool.blocks == old blocks
+    pool.bounds == bounds
+      and pool.waiting_period == waiting_period
+      and pool.blocks == old blocks
+      and pool.next_number == next_number
   }
+
+  if next_number == 0 { return none }
 
   // These are the lowest IDs above every reservation so far, and above every other block so far.
   var past_reserved = 0, past_others = 0
@@ -115,9 +144,11 @@ pub fn Pool.restore(
       if holders.has(tenant) { return none }
       holders.add(tenant)
     }
+
+    if block.status is :quarantined(held) and held.number >= next_number { return none }
   }
 
-  Pool { bounds, waiting_period, blocks }
+  Pool { bounds, waiting_period, blocks, next_number }
 }
 
 // Keeps a range from ever being allocated. It may overlap other reservations, or leave the pool.
@@ -188,19 +219,34 @@ pub fn Pool.allocate(edit self, tenant: Tenant, count: Count, now: Moment) -> Ra
   range
 }
 
-// Ends a tenant's lease, and puts its range in quarantine.
-pub fn Pool.release(edit self, tenant: Tenant, now: Moment) -> Range fails Refusal {
-  claim succeeds == any block in old @blocks { block.status == :leased(tenant) }
-  claim if fails { fails :holds_nothing and identical(self, old self) }
+// Ends a tenant's lease, and puts its range in quarantine under the next release number.
+pub fn Pool.release(edit self, tenant: Tenant, now: Moment) -> Release fails Refusal {
+  spec holds = any block in old @blocks { block.status == :leased(tenant) }
+
+  claim succeeds == (holds and old @next_number < Size.largest())
+  claim (fails :holds_nothing) == not holds
+  claim if fails {
+    (fails :holds_nothing or fails :out_of_numbers) and identical(self, old self)
+  }
+
   claim if succeeds {
-    (old self).range_of(tenant) == result and @range_of(tenant) is none
+    (old self).range_of(tenant) == result.range and @range_of(tenant) is none
+  }
+
+  claim if succeeds {
+    result.number == old @next_number and @next_number == result.number + 1
   }
 
   claim if succeeds {
     @blocks == (old @blocks).map(block => if block.status == :leased(tenant) {
       Block {
         ..block,
-        status: :quarantined(Quarantine { tenant, released_at: now, is_confirmed: false }),
+        status: :quarantined(Quarantine {
+          tenant,
+          released_at: now,
+          is_confirmed: false,
+          number: result.number,
+        }),
       }
     } else {
       block
@@ -208,31 +254,39 @@ pub fn Pool.release(edit self, tenant: Tenant, now: Moment) -> Range fails Refus
   }
 
   at = @blocks.find_where(block => block.is_leased_to(tenant)) else fail :holds_nothing
-  @blocks[at].status = :quarantined(Quarantine { tenant, released_at: now, is_confirmed: false })
-  @blocks[at].range
+  number = take_number(edit @next_number)
+  @blocks[at].status =
+    :quarantined(Quarantine { tenant, released_at: now, is_confirmed: false, number })
+  Release { range: @blocks[at].range, number }
 }
 
-// Records the administrator's word that the files in a released range are gone. It takes the tenant
-// too, so that a confirmation that's repeated late can't clear the same IDs for a tenant of another
-// name. It does count for a later release of the same range under the same name.
-pub fn Pool.confirm(edit self, tenant: Tenant, range: Range) fails Refusal {
-  claim succeeds == any block in old @blocks {
-    block.range == range and block.status is :quarantined(held) and held.tenant == tenant
+// Records the administrator's word that the files from one release are gone. It names the release
+// by its number, so that a confirmation that's repeated late can't clear a later one.
+pub fn Pool.confirm(edit self, tenant: Tenant, release: Release) fails Refusal {
+  spec has_range = any block in old @blocks { is_quarantine_of(block, tenant, release.range) }
+
+  claim succeeds == any block in old @blocks { is_named(block, tenant, release) }
+  claim if fails {
+    identical(self, old self)
+      and if has_range { fails :wrong_number } else { fails :not_in_quarantine }
   }
 
-  claim if fails { fails :not_in_quarantine and identical(self, old self) }
+  claim @next_number == old @next_number
   claim if succeeds {
     @blocks
-      == (old @blocks).map(block => if block.range == range and block.status is :quarantined(held) {
-        Block { range, status: :quarantined(Quarantine { ..held, is_confirmed: true }) }
-      } else {
-        block
-      })
+      == (old @blocks).map(
+        block => if block.range == release.range and block.status is :quarantined(held) {
+          Block { ..block, status: :quarantined(Quarantine { ..held, is_confirmed: true }) }
+        } else {
+          block
+        }
+      )
   }
 
-  at = @blocks.find_where(block => block.range == range) else fail :not_in_quarantine
+  at = @blocks.find_where(block => block.range == release.range) else fail :not_in_quarantine
   :quarantined(held) = @blocks[at].status else fail :not_in_quarantine
   if held.tenant != tenant { fail :not_in_quarantine }
+  if held.number != release.number { fail :wrong_number }
   @blocks[at].status = :quarantined(Quarantine { ..held, is_confirmed: true })
 }
 
@@ -276,6 +330,12 @@ fn Pool.is_waiting(self, held: Quarantine, now: Moment) -> Bool {
 
 fn Block.is_leased_to(self, tenant: Str) -> Bool { @status is :leased(holder) and holder == tenant }
 
+fn take_number(edit next: ReleaseNumber) -> ReleaseNumber fails Refusal {
+  if next == Size.largest() { fail :out_of_numbers }
+  next += 1
+  next - 1
+}
+
 fn first_fit(bounds: Range, blocks: [Block], count: Count) -> Range? {
   proved require is_sound(bounds, blocks)
 
@@ -309,6 +369,13 @@ pub spec fn is_sound(bounds: Range, blocks: [Block]) -> Bool {
     }
 }
 
+// No quarantine has this number or a higher one, and it isn't the 0 of an unnumbered release.
+spec fn is_unused(number: Int, blocks: [Block]) -> Bool {
+  number >= 1 and every block in blocks {
+    if block.status is :quarantined(held) { held.number < number }
+  }
+}
+
 // Only reservations may overlap, and a tenant holds one range at a time.
 spec fn can_coexist(a: Block, b: Block) -> Bool {
   (a.status is :reserved and b.status is :reserved)
@@ -340,13 +407,24 @@ spec fn stops_reserving(pool: Pool, block: Block, range: Range, now: Moment) -> 
     and not is_reusable(block, pool.waiting_period, now)
 }
 
+spec fn is_quarantine_of(block: Block, tenant: Tenant, range: Range) -> Bool {
+  block.range == range and block.status is :quarantined(held) and held.tenant == tenant
+}
+
+// The tenant, the range and the number are all those of this block's quarantine.
+spec fn is_named(block: Block, tenant: Tenant, release: Release) -> Bool {
+  is_quarantine_of(block, tenant, release.range)
+    and block.status is :quarantined(held)
+    and held.number == release.number
+}
+
 spec fn is_clear(range: Range, bounds: Range, blocks: [Block]) -> Bool {
   bounds.contains(range) and every block in blocks { not block.range.overlaps(range) }
 }
 
-// The pool gains this block, and loses none but those whose quarantine has ended.
+// The pool gains this block, loses none but those whose quarantine has ended, and takes no number.
 spec fn adds(before: Pool, after: Pool, added: Block, now: Moment) -> Bool {
-  every block: Block {
+  after.next_number == before.next_number and every block: Block {
     after.blocks.has(block)
       == (block == added
         or (before.blocks.has(block) and not is_reusable(block, before.waiting_period, now)))

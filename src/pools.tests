@@ -2,6 +2,9 @@ import ./helpers { span }
 
 const start = Moment.from_seconds(1_800_000_000)
 
+// This is the release that `pool_with_quarantine` makes.
+const web_release = Release { range: span(110, 119), number: 1 }
+
 test "tenants get the lowest free IDs, side by side" {
   var pool = Pool.new(span(100, 199), 1h)
   expect pool.allocate("web", 10, start) == span(100, 109)
@@ -42,7 +45,7 @@ test "a refused reservation names the lowest block that's in its way" {
   var pool = pool_with_quarantine()
   pool.reserve(span(100, 109), start)
   db = Block { range: pool.allocate("db", 5, start), status: :leased("db") }
-  pool.confirm("web", span(110, 119))
+  pool.confirm("web", web_release)
   web = pool.blocks[1]
 
   expect pool.reserve(span(100, 129), start) fails :in_use(web)
@@ -88,20 +91,20 @@ test "no control character or line break can be anywhere in a name" {
 fn pool_with_quarantine(waiting_period: WaitingPeriod = 1h) -> Pool {
   var pool = Pool.new(span(100, 129), waiting_period)
   pool.blocks.push(Block { range: span(110, 119), status: :leased("web") })
-  expect pool.release("web", start) == span(110, 119)
+  expect pool.release("web", start) == web_release
   pool
 }
 
 test "waiting alone doesn't end a quarantine" {
   var pool = pool_with_quarantine()
   expect pool.allocate("db", 11, start + 1_000_000h) fails :room_is_quarantined
-  pool.confirm("web", span(110, 119))
+  pool.confirm("web", web_release)
   expect pool.allocate("db", 30, start + 1_000_000h) == span(100, 129)
 }
 
 test "a confirmed range waits out the whole period, and then merges with both neighbors" {
   var pool = pool_with_quarantine()
-  pool.confirm("web", span(110, 119))
+  pool.confirm("web", web_release)
   expect pool.allocate("db", 11, start + 1h - 1us) fails :room_is_quarantined
   expect pool.allocate("db", 30, start + 1h) == span(100, 129)
 }
@@ -124,42 +127,39 @@ test "a tenant that comes back doesn't get its old range" {
 
 test "a clock that goes back doesn't end a quarantine" {
   var pool = pool_with_quarantine(each(0s, 1h))
-  pool.confirm("web", span(110, 119))
+  pool.confirm("web", web_release)
   expect pool.allocate("db", 11, start - 2h) fails :room_is_quarantined
 }
 
 test "a period that runs past the last possible time never ends" {
   forever_long = Duration.from_seconds(Int.max_value())
   var pool = pool_with_quarantine(forever_long)
-  pool.confirm("web", span(110, 119))
+  pool.confirm("web", web_release)
   expect pool.allocate("db", 11, start + forever_long) fails :room_is_quarantined
 }
 
-test "a confirmation has to name the tenant and the exact range that it released" {
+test "a confirmation has to name the tenant, the exact range and the number of its release" {
   var pool = pool_with_quarantine()
-  expect pool.confirm("db", span(110, 119)) fails :not_in_quarantine
-  expect pool.confirm("web", each(span(110, 118), span(100, 129))) fails :not_in_quarantine
+  expect pool.confirm("db", web_release) fails :not_in_quarantine
+  range = each(span(110, 118), span(100, 129))
+  expect pool.confirm("web", Release { ..web_release, range }) fails :not_in_quarantine
+  expect pool.confirm("web", Release { ..web_release, number: each(0, 2) }) fails :wrong_number
   held = pool.allocate("db", 5, start)
-  expect pool.confirm("db", held) fails :not_in_quarantine
+  expect pool.confirm("db", Release { ..web_release, range: held }) fails :not_in_quarantine
 }
 
-// The first case is an open question in NOTES.md.
-test "a confirmation that's repeated late only counts for a tenant of the same name" {
+test "a confirmation that's repeated late doesn't count for the next tenant, of any name" {
   next: Tenant = each("web", "db")
   var pool = Pool.new(span(100, 109), 0s)
   range = pool.allocate("web", 10, start)
-  _ = pool.release("web", start)
-  pool.confirm("web", range)
+  first = pool.release("web", start)
+  pool.confirm("web", first)
   expect pool.allocate(next, 10, start) == range
-  _ = pool.release(next, start)
+  expect pool.release(next, start) == Release { range, number: 2 }
 
-  if next == "web" {
-    pool.confirm("web", range)
-    expect pool.free_ranges(start) == [range]
-  } else {
-    expect pool.confirm("web", range) fails :not_in_quarantine
-    expect pool.free_ranges(start) == []
-  }
+  refusal: Refusal = if next == "web" { :wrong_number } else { :not_in_quarantine }
+  expect pool.confirm("web", first) fails refusal
+  expect pool.free_ranges(start) == []
 }
 
 test "a second release doesn't restart the wait" {
@@ -170,7 +170,7 @@ test "a second release doesn't restart the wait" {
 
 test "quarantined IDs can't be reserved until the quarantine ends" {
   var pool = pool_with_quarantine()
-  pool.confirm("web", span(110, 119))
+  pool.confirm("web", web_release)
   expect pool.reserve(span(119, 125), start) fails :in_use(_)
   pool.reserve(span(119, 125), start + 1h)
   expect pool.allocate("db", 19, start + 1h) == span(100, 118)
@@ -190,6 +190,22 @@ test "blocks that break a rule aren't restored" {
     [web, Block { range: span(100, 101), status: :leased("db") }],
     [web, Block { range: span(120, 130), status: :leased("db") }],
   )
-  expect Pool.restore(span(100, 129), 1h, [web]) is not none
-  expect Pool.restore(span(100, 129), 1h, blocks) is none
+  expect Pool.restore(span(100, 129), 1h, [web], 1) is not none
+  expect Pool.restore(span(100, 129), 1h, blocks, 1) is none
+}
+
+test "a pool isn't restored with a next number that it may have given out" {
+  blocks = pool_with_quarantine().blocks
+  expect Pool.restore(span(100, 129), 1h, blocks, 2) is not none
+  expect Pool.restore(span(100, 129), 1h, blocks, 1) is none
+  expect Pool.restore(span(100, 129), 1h, [], 0) is none
+}
+
+test "a pool that runs out of numbers refuses a release" {
+  var pool = Pool.restore(span(100, 129), 1h, [], Size.largest() - 1) else panic("it's sound")
+  _ = pool.allocate("web", 10, start)
+  db = pool.allocate("db", 10, start)
+  expect pool.release("web", start).number == Size.largest() - 1
+  expect pool.release("db", start) fails :out_of_numbers
+  expect pool.range_of("db") == db
 }

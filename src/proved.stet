@@ -3,13 +3,13 @@
 // proved.
 
 import ./ids { Count, Id, Range }
-import ./pools { Block, Pool, Tenant }
+import ./pools { Block, Pool, Release, Tenant }
 
 pub type Action =
   | reserve(Range)
   | allocate(Tenant, Count)
   | release(Tenant)
-  | confirm(Tenant, Range)
+  | confirm(Tenant, Release)
 
 pub data Request { action: Action, at: Moment }
 
@@ -58,7 +58,7 @@ pub fn lease_lasts(take pool: Pool, tenant: Tenant, later: [Request], id: Id) ->
   pool.range_of(tenant) == range
 }
 
-// Nobody inherits a released ID, however long they wait, unless its range is confirmed.
+// Nobody inherits a released ID, however long they wait, unless that release is confirmed.
 pub fn unconfirmed_id_is_never_given(
   take pool: Pool,
   tenant: Tenant,
@@ -68,12 +68,12 @@ pub fn unconfirmed_id_is_never_given(
 ) -> Bool {
   claim result
 
-  range = pool.release(tenant, now) catch _ { return true }
+  release = pool.release(tenant, now) catch _ { return true }
   for request in later {
-    invariant pool.blocks.has(released(tenant, range, now, is_confirmed: false))
+    invariant pool.blocks.has(released(tenant, release, now, is_confirmed: false))
 
-    if request.action == :confirm(tenant, range) { break }
-    if gives_out(edit pool, request, id) and range.has(id) { return false }
+    if request.action == :confirm(tenant, release) { break }
+    if gives_out(edit pool, request, id) and release.range.has(id) { return false }
   }
 
   true
@@ -96,7 +96,7 @@ pub fn old_confirmation_never_counts(
   later = pool.release(second.0, second.1) catch _ { return true }
 
   pool.confirm(first.0, earlier) catch _ {}
-  not (gives_out(edit pool, next, id) and later.has(id))
+  not (gives_out(edit pool, next, id) and later.range.has(id))
 }
 
 // Nobody inherits a released ID during the waiting period, whatever is confirmed.
@@ -111,19 +111,20 @@ pub fn waiting_id_is_never_given(
 
   claim result
 
-  range = pool.release(tenant, now) catch _ { return true }
+  release = pool.release(tenant, now) catch _ { return true }
   for request in later {
-    invariant pool.blocks.has(released(tenant, range, now, is_confirmed: false))
-      or pool.blocks.has(released(tenant, range, now, is_confirmed: true))
+    invariant pool.blocks.has(released(tenant, release, now, is_confirmed: false))
+      or pool.blocks.has(released(tenant, release, now, is_confirmed: true))
 
-    if gives_out(edit pool, request, id) and range.has(id) { return false }
+    if gives_out(edit pool, request, id) and release.range.has(id) { return false }
   }
 
   true
 }
 
-spec fn released(tenant: Tenant, range: Range, at: Moment, is_confirmed: Bool) -> Block {
-  Block { range, status: :quarantined(pools.Quarantine { tenant, released_at: at, is_confirmed }) }
+spec fn released(tenant: Tenant, release: Release, at: Moment, is_confirmed: Bool) -> Block {
+  held = pools.Quarantine { tenant, released_at: at, is_confirmed, number: release.number }
+  Block { range: release.range, status: :quarantined(held) }
 }
 
 // Makes a request, which may be refused, and returns true if it gave this ID to a tenant.
@@ -133,7 +134,7 @@ fn gives_out(edit pool: Pool, request: Request, id: Id) -> Bool {
       :allocate(tenant, count) => return pool.allocate(tenant, count, request.at).has(id)
       :reserve(range) => pool.reserve(range, request.at)
       :release(tenant) => _ = pool.release(tenant, request.at)
-      :confirm(tenant, range) => pool.confirm(tenant, range)
+      :confirm(tenant, release) => pool.confirm(tenant, release)
     }
   } catch _ {}
 

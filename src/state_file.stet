@@ -5,12 +5,16 @@ import io
 import json { Json }
 import time
 import ./ids { Range }
-import ./pools { Block, Pool, Refusal }
+import ./pools { Block, Pool, Refusal, ReleaseNumber }
 
 type WaitingSeconds = time.Seconds where it >= 0s, "can't be negative"
 
-// No field has a default, since a file that lost its blocks would then look like an empty pool.
-data SavedPool { bounds: Range, waiting_period: WaitingSeconds, blocks: List<Block> }
+data SavedPool {
+  bounds: Range,
+  waiting_period: WaitingSeconds,
+  blocks: List<Block>,  // With a default, a file that lost these would look like an empty pool.
+  next_number: ReleaseNumber = 1,  // Files from before releases were numbered don't have this.
+}
 
 SavedPool is Json {
   is_saved = true
@@ -117,6 +121,7 @@ fn encode(pool: Pool) -> Text {
     bounds: pool.bounds,
     waiting_period: pool.waiting_period,
     blocks: pool.blocks,
+    next_number: pool.next_number,
   }
 
   json.pretty(json.encode(saved)) + "\n"
@@ -129,12 +134,15 @@ fn decode(contents: [u8]) -> Pool {
       and result.bounds == parsed.bounds
       and result.waiting_period == parsed.waiting_period
       and result.blocks == parsed.blocks
+      and result.next_number == parsed.next_number
   }
 
   saved = json.decode_saved<SavedPool>(contents) catch e { fail Damaged { reason: "{e}" } }
-  Pool.restore(saved.bounds, saved.waiting_period, saved.blocks) else fail Damaged {
-    reason: "its ranges overlap, are out of order, leave the pool or repeat a tenant",
-  }
+  Pool.restore(saved.bounds, saved.waiting_period, saved.blocks, saved.next_number)
+    else fail Damaged {
+      reason: "its ranges overlap, are out of order, leave the pool or repeat a tenant, "
+        + "or its next release number is too low",
+    }
 }
 
 spec fn is_synced(path: Path) -> Bool {

@@ -3,7 +3,7 @@ import ./helpers { span }
 
 with Fs, Disk, FileInfo, FileControl = FakeDisk.new()
 
-// This is the format that's already on users' disks, with one block of each kind.
+// This is the format from before releases were numbered, with one block of each kind.
 const sample = """
   \{
     "bounds": "100-199",
@@ -23,9 +23,10 @@ test "the saved format is read" {
     tenant: "db",
     released_at: Moment.epoch() + 1s + 2us,
     is_confirmed: false,
+    number: 0,
   }
 
-  expect pool.bounds == span(100, 199) and pool.waiting_period == 1h
+  expect pool.bounds == span(100, 199) and pool.waiting_period == 1h and pool.next_number == 1
   expect pool.blocks == [
     Block { range: span(90, 109), status: :reserved },
     Block { range: span(110, 119), status: :leased("web") },
@@ -33,11 +34,24 @@ test "the saved format is read" {
   ]
 }
 
-test "a pool reads back exactly" (waiting_period: pools.WaitingPeriod, candidates: List<Block>) {
+test "the saved format has the release numbers" {
+  pool =
+    decode(sample.replace("false", `false, "number": 7`).replace("3600", `3600, "next_number": 9`))
+  expect pool.blocks[2].status is :quarantined(held) and held.number == 7
+  expect pool.next_number == 9
+}
+
+test "a pool reads back exactly" (
+  waiting_period: pools.WaitingPeriod,
+  candidates: List<Block>,
+  next_number: ReleaseNumber,
+) {
   var pool = Pool.new(span(0, ids.max_id), waiting_period)
   for block in candidates {
     blocks = (pool.blocks + [block]).sorted_by(each_block => each_block.range.first)
-    if Pool.restore(pool.bounds, waiting_period, blocks) is some(larger) { pool = larger }
+    if Pool.restore(pool.bounds, waiting_period, blocks, next_number) is some(larger) {
+      pool = larger
+    }
   }
 
   expect decode(encode(pool)) == pool
@@ -58,6 +72,9 @@ test "a file that breaks a rule is refused, and left as it is" {
     (`"blocks":`, `"blocks": [], "blocks":`),
     (`"blocks":`, `"more_blocks": [], "blocks":`),
     (`, "is_confirmed": false`, ""),
+    ("false", `false, "number": 1`),
+    ("false", `false, "number": -1`),
+    ("3600", `3600, "next_number": 0`),
   )
   damaged = sample.replace(good, bad)
   io.save("state", damaged)

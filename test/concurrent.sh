@@ -24,8 +24,8 @@ sort -t: -k2n leases | awk -F: '{ print $2 "-" $2 + $3 - 1, $3, "leased", $1 }' 
 # Every tenant is released and confirmed at once, while others try to take its IDs.
 for tenant in $(cut -d: -f1 leases); do
   {
-    range=$("$PROGRAM" --state pool.json release "$tenant")
-    "$PROGRAM" --state link.json confirm "$tenant" "$range"
+    release=$("$PROGRAM" --state pool.json release "$tenant")
+    "$PROGRAM" --state link.json confirm "$tenant" $release
   } &
   "$PROGRAM" --state pool.json allocate "new-$tenant" 1 >> stolen 2>> errors &
 done
@@ -33,3 +33,7 @@ wait
 
 test ! -s stolen
 test "$("$PROGRAM" --state pool.json list | grep -c ' quarantined .* confirmed ')" = 30
+
+# Each release took a number of its own.
+seq 30 > expected
+"$PROGRAM" --state pool.json list | sed 's/.* release=//' | sort -n | diff expected -

@@ -32,9 +32,9 @@ awk 'BEGIN {
 }' > pool.json
 
 expect_exit 3 allocate web 65536
-expect_equal "$(subids release tenant65534)" 4294836224-4294901759
+expect_equal "$(subids release tenant65534)" "4294836224-4294901759 1"
 expect_exit 4 allocate web 131071
-subids confirm tenant65534 4294836224-4294901759
+subids confirm tenant65534 4294836224-4294901759 1
 subids reserve 4294967294-4294967294
 expect_equal "$(subids allocate web 131070)" web:4294836224:131070
 expect_equal "$(subids list | grep -c ' leased ')" 65534
@@ -44,7 +44,7 @@ change_and_list() {
   expect_exit 3 allocate web 4294967295
   subids reserve 4294967294-4294967294
   subids allocate web 65536 > lease
-  subids confirm web "$(subids release web)"
+  subids confirm web $(subids release web)
   expect_equal "$(subids list | grep -c "$1")" "$2"
 }
 

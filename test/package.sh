@@ -14,9 +14,9 @@ grep -q '^test ' src/readme.tests
 # This uses the types and calls that the README's example doesn't.
 cat > src/main.tests <<'STET'
 import json { Json }
-import host/subids { Block, Count, Id, Pool, Quarantine, Range, Refusal, Status, Tenant, WaitingPeriod }
+import host/subids { Block, Count, Id, Pool, Quarantine, Range, Refusal, Release, ReleaseNumber, Status, Tenant, WaitingPeriod }
 
-data Stored { bounds: Range, blocks: List<Block> }
+data Stored { bounds: Range, blocks: List<Block>, next_number: ReleaseNumber }
 
 Stored is Json
 
@@ -33,13 +33,16 @@ test "a caller can store a pool its own way, and read it" {
   db = pool.allocate("db", 10, now)
   _ = pool.release("web", now)
 
-  stored = json.decode<Stored>(json.encode(Stored { bounds: pool.bounds, blocks: pool.blocks }))
-  var restored = Pool.restore(stored.bounds, pool.waiting_period, stored.blocks) else panic("unsound")
-  held = Quarantine { tenant: "web", released_at: now, is_confirmed: false }
+  saved = json.encode(Stored { bounds: pool.bounds, blocks: pool.blocks, next_number: pool.next_number })
+  stored = json.decode<Stored>(saved)
+  var restored = Pool.restore(stored.bounds, pool.waiting_period, stored.blocks, stored.next_number)
+    else panic("unsound")
+  held = Quarantine { tenant: "web", released_at: now, is_confirmed: false, number: 1 }
   expect restored.blocks_in_force(now)[0] == Block { range: web, status: Status.quarantined(held) }
   expect restored.range_of("db") == db
   expect restored.free_ranges(now) == [Range { first: 120, last: 199 }]
   expect restored.release("web", now) fails Refusal.holds_nothing
+  expect restored.release("db", now) == Release { range: db, number: 2 }
 }
 STET
 
