@@ -45,7 +45,9 @@ Each release takes the pool's next **release number**: 1, 2, 3 and so on, across
 
 Codes 1 to 4 mean that nothing changed. After a crash or a failing disk, `list` shows whether the change was made. Commands that change the same file take turns. With all 32-bit IDs leased in ranges of 65,536, the file has 7 MB and a command takes under a tenth of a second.
 
-A pool has to live in one file. Symbolic links to it are fine. A file with a second hard link can be listed but not changed, since a save would leave the old pool under the other name, and both would give out the same IDs. Remove the other link to go on (`find DIR -samefile FILE` finds it). A copy of the file can't be noticed, and nor can a link that's made while a change is being saved, so never allocate from a copy or an old backup.
+The host's clock is trusted. If it's behind at a release, the wait is shortened by that much once it's corrected, and may be over at once. If it's ahead while anything is allocated or reserved, a confirmed range can leave quarantine early, and for good. A confirmation is needed whatever the clock says.
+
+A pool isn't tied to one file, so it's up to you to keep it in one. Symbolic links to it are fine. A file with a second hard link can be listed but not changed, since a save would leave the old pool under the other name, and both would give out the same IDs. Remove the other link to go on (`find DIR -samefile FILE` finds it). A copy of the file can't be noticed, and nor can a link that's made while a change is being saved, so never use a copy or an old backup, which would give out the same IDs and release numbers again.
 
 ## The library
 
