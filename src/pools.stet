@@ -20,7 +20,7 @@ pub type WaitingPeriod = Duration where it >= 0s, "can't be negative"
 // largest Size is never given out, since the pool would then have no next number.
 pub type ReleaseNumber = Size
 
-// One release of a range, as a confirmation has to name it.
+// One release of a range, as a confirmation or a withdrawal has to name it.
 pub data Release { range: Range, number: ReleaseNumber }
 
 pub data Quarantine {
@@ -58,7 +58,7 @@ pub type Refusal =
   | already_holds(Range)  // The tenant has this range, and can't have a second.
   | in_use(Block)         // A reservation would overlap this lease or quarantine.
   | holds_nothing         // The tenant has no range to release.
-  | not_in_quarantine     // The tenant has no such range to confirm.
+  | not_in_quarantine     // The tenant has no such range to confirm or withdraw.
   | wrong_number          // The tenant has that range in quarantine, under another release number.
   | out_of_numbers        // The pool has given out every release number.
 
@@ -283,11 +283,50 @@ pub fn Pool.confirm(edit self, tenant: Tenant, release: Release) fails Refusal {
       )
   }
 
-  at = @blocks.find_where(block => block.range == release.range) else fail :not_in_quarantine
-  :quarantined(held) = @blocks[at].status else fail :not_in_quarantine
-  if held.tenant != tenant { fail :not_in_quarantine }
-  if held.number != release.number { fail :wrong_number }
+  (at, held) = @find_quarantine(tenant, release)
   @blocks[at].status = :quarantined(Quarantine { ..held, is_confirmed: true })
+}
+
+// Makes a quarantine unconfirmed, and gives it the next release number, so that no confirmation
+// that was made before counts, even one that hasn't arrived yet. The wait ends when it would have.
+pub fn Pool.withdraw(edit self, tenant: Tenant, release: Release, now: Moment) -> Release
+    fails Refusal {
+  spec has_range = any block in old @blocks { is_quarantine_of(block, tenant, release.range) }
+  spec has_number = any block in old @blocks { is_named(block, tenant, release) }
+  spec is_in_force = any block in old @blocks {
+    is_named(block, tenant, release) and not is_reusable(block, old @waiting_period, now)
+  }
+
+  claim succeeds == (is_in_force and old @next_number < Size.largest())
+  claim (fails :wrong_number) == (has_range and not has_number)
+  claim (fails :not_in_quarantine) == (not has_range or (has_number and not is_in_force))
+  claim if fails {
+    identical(self, old self) and (fails :out_of_numbers) == is_in_force
+  }
+
+  claim if succeeds {
+    result == Release { ..release, number: old @next_number } and @next_number == result.number + 1
+  }
+
+  claim if succeeds {
+    @blocks
+      == (old @blocks).map(
+        block => if block.range == release.range and block.status is :quarantined(held) {
+          Block {
+            ..block,
+            status: :quarantined(Quarantine { ..held, is_confirmed: false, number: result.number }),
+          }
+        } else {
+          block
+        }
+      )
+  }
+
+  (at, held) = @find_quarantine(tenant, release)
+  if @has_ended(held, now) { fail :not_in_quarantine }
+  number = take_number(edit @next_number)
+  @blocks[at].status = :quarantined(Quarantine { ..held, is_confirmed: false, number })
+  Release { ..release, number }
 }
 
 // Returns the range that a tenant holds now.
@@ -306,7 +345,7 @@ pub fn Pool.blocks_in_force(self, now: Moment) -> List<Block> {
 
   @blocks.filter(block => match block.status {
     :reserved | :leased(_) => true
-    :quarantined(held) => not held.is_confirmed or @is_waiting(held, now)
+    :quarantined(held) => not @has_ended(held, now)
   })
 }
 
@@ -324,8 +363,18 @@ pub fn Pool.free_ranges(self, now: Moment) -> List<Range> {
 }
 
 // This subtracts the times, since adding a long period to one would be clamped, and so end early.
-fn Pool.is_waiting(self, held: Quarantine, now: Moment) -> Bool {
-  now - held.released_at < @waiting_period
+fn Pool.has_ended(self, held: Quarantine, now: Moment) -> Bool {
+  held.is_confirmed and now - held.released_at >= @waiting_period
+}
+
+// Returns the quarantine that a confirmation or a withdrawal names, and its block's position.
+fn Pool.find_quarantine(self, tenant: Tenant, release: Release) -> (Size, Quarantine)
+    fails Refusal {
+  at = @blocks.find_where(block => block.range == release.range) else fail :not_in_quarantine
+  :quarantined(held) = @blocks[at].status else fail :not_in_quarantine
+  if held.tenant != tenant { fail :not_in_quarantine }
+  if held.number != release.number { fail :wrong_number }
+  (at, held)
 }
 
 fn Block.is_leased_to(self, tenant: Str) -> Bool { @status is :leased(holder) and holder == tenant }

@@ -162,6 +162,35 @@ test "a confirmation that's repeated late doesn't count for the next tenant, of 
   expect pool.free_ranges(start) == []
 }
 
+test "after a withdrawal, only the new number confirms" {
+  var pool = pool_with_quarantine()
+  if each(true, false) { pool.confirm("web", web_release) }
+  renumbered = pool.withdraw("web", web_release, start + 1h - 1us)
+  expect renumbered == Release { range: span(110, 119), number: 2 }
+
+  expect pool.confirm("web", web_release) fails :wrong_number
+  expect pool.withdraw("web", web_release, start + 1h) fails :wrong_number
+  expect pool.allocate("db", 11, start + 1_000_000h) fails :room_is_quarantined
+  pool.confirm("web", renumbered)
+  expect pool.allocate("db", 30, start + 1_000_000h) == span(100, 129)
+}
+
+test "a withdrawal doesn't move the end of the wait" {
+  var pool = pool_with_quarantine()
+  renumbered = pool.withdraw("web", web_release, start + each(0s - 2h, 30m))
+  pool.confirm("web", renumbered)
+  expect pool.allocate("db", 11, start + 1h - 1us) fails :room_is_quarantined
+  expect pool.allocate("db", 30, start + 1h) == span(100, 129)
+}
+
+test "a withdrawal is refused once the quarantine has ended, and not just its wait" {
+  var pool = pool_with_quarantine()
+  renumbered = pool.withdraw("web", web_release, start + 2h)
+  pool.confirm("web", renumbered)
+  expect pool.withdraw("web", renumbered, start + 1h) fails :not_in_quarantine
+  expect pool.free_ranges(start + 1h) == [span(100, 129)] and pool.next_number == 3
+}
+
 test "a second release doesn't restart the wait" {
   var pool = pool_with_quarantine()
   expect pool.release("web", start + 1h) fails :holds_nothing
@@ -201,11 +230,13 @@ test "a pool isn't restored with a next number that it may have given out" {
   expect Pool.restore(span(100, 129), 1h, [], 0) is none
 }
 
-test "a pool that runs out of numbers refuses a release" {
+test "a pool that runs out of numbers refuses a release or a withdrawal" {
   var pool = Pool.restore(span(100, 129), 1h, [], Size.largest() - 1) else panic("it's sound")
   _ = pool.allocate("web", 10, start)
   db = pool.allocate("db", 10, start)
-  expect pool.release("web", start).number == Size.largest() - 1
+  last = pool.release("web", start)
+  expect last.number == Size.largest() - 1
+  expect pool.withdraw("web", last, start) fails :out_of_numbers
   expect pool.release("db", start) fails :out_of_numbers
   expect pool.range_of("db") == db
 }

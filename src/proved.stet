@@ -3,13 +3,14 @@
 // proved.
 
 import ./ids { Count, Id, Range }
-import ./pools { Block, Pool, Release, Tenant }
+import ./pools { Block, Pool, Quarantine, Release, Tenant }
 
 pub type Action =
   | reserve(Range)
   | allocate(Tenant, Count)
   | release(Tenant)
   | confirm(Tenant, Release)
+  | withdraw(Tenant, Release)
 
 pub data Request { action: Action, at: Moment }
 
@@ -69,14 +70,7 @@ pub fn unconfirmed_id_is_never_given(
   claim result
 
   release = pool.release(tenant, now) catch _ { return true }
-  for request in later {
-    invariant pool.blocks.has(released(tenant, release, now, is_confirmed: false))
-
-    if request.action == :confirm(tenant, release) { break }
-    if gives_out(edit pool, request, id) and release.range.has(id) { return false }
-  }
-
-  true
+  is_kept_until_confirmed(pool, tenant, release, now, later, id)
 }
 
 // Nobody inherits a released ID because an earlier release is confirmed, whatever came between the
@@ -99,7 +93,7 @@ pub fn old_confirmation_never_counts(
   not (gives_out(edit pool, next, id) and later.range.has(id))
 }
 
-// Nobody inherits a released ID during the waiting period, whatever is confirmed.
+// Nobody inherits a released ID during the waiting period, whatever is confirmed or withdrawn.
 pub fn waiting_id_is_never_given(
   take pool: Pool,
   tenant: Tenant,
@@ -112,31 +106,127 @@ pub fn waiting_id_is_never_given(
   claim result
 
   release = pool.release(tenant, now) catch _ { return true }
-  for request in later {
-    invariant pool.blocks.has(released(tenant, release, now, is_confirmed: false))
-      or pool.blocks.has(released(tenant, release, now, is_confirmed: true))
+  is_kept_while_waiting(pool, tenant, release, now, later, id)
+}
 
-    if gives_out(edit pool, request, id) and release.range.has(id) { return false }
+// After a withdrawal, nobody is given the IDs until the new number is confirmed, nor until the wait
+// from their release is over. This holds for any quarantine, even one that was saved with number 0.
+pub fn withdrawn_id_is_never_given(
+  take pool: Pool,
+  range: Range,
+  held: Quarantine,
+  now: Moment,
+  later: [Request],
+  id: Id,
+) -> Bool {
+  require pool.blocks.has(Block { range, status: :quarantined(held) })
+
+  claim result
+
+  Quarantine { tenant, released_at, number, .. } = held
+  release = pool.withdraw(tenant, Release { range, number }, now) catch _ { return true }
+  is_waiting = later.all(request => request.at < released_at + pool.waiting_period)
+  is_kept_until_confirmed(pool, tenant, release, released_at, later, id)
+    and (not is_waiting or is_kept_while_waiting(pool, tenant, release, released_at, later, id))
+}
+
+// No release or withdrawal is given the number of an earlier one, whatever became of its range.
+pub fn number_is_never_given_twice(take pool: Pool, first: Request, later: [Request]) -> Bool {
+  claim result
+
+  :numbered(given) = make(edit pool, first) else return true
+  for request in later {
+    invariant given.number < pool.next_number
+
+    if make(edit pool, request) is :numbered(other) and other.number == given.number {
+      return false
+    }
+  }
+
+  true
+}
+
+// Only a confirmation with the quarantine's latest number lets its IDs go.
+fn is_kept_until_confirmed(
+  take pool: Pool,
+  tenant: Tenant,
+  release: Release,
+  released_at: Moment,
+  later: [Request],
+  id: Id,
+) -> Bool {
+  proved require pool.blocks.has(released(tenant, release, released_at, is_confirmed: false))
+
+  claim result
+
+  var latest = release
+  for request in later {
+    invariant latest.range == release.range
+    invariant pool.blocks.has(released(tenant, latest, released_at, is_confirmed: false))
+
+    if request.action == :confirm(tenant, latest) { break }
+    match make(edit pool, request) {
+      :leased(range) => if range.has(id) and release.range.has(id) { return false }
+      :numbered(next) => if request.action == :withdraw(tenant, latest) { latest = next }
+      :nothing => {}
+    }
+  }
+
+  true
+}
+
+fn is_kept_while_waiting(
+  take pool: Pool,
+  tenant: Tenant,
+  release: Release,
+  released_at: Moment,
+  later: [Request],
+  id: Id,
+) -> Bool {
+  proved require pool.blocks.has(released(tenant, release, released_at, is_confirmed: false))
+  proved require every request in later { request.at < released_at + pool.waiting_period }
+
+  claim result
+
+  var latest = release
+  for request in later {
+    invariant latest.range == release.range
+    invariant pool.blocks.has(released(tenant, latest, released_at, is_confirmed: false))
+      or pool.blocks.has(released(tenant, latest, released_at, is_confirmed: true))
+
+    match make(edit pool, request) {
+      :leased(range) => if range.has(id) and release.range.has(id) { return false }
+      :numbered(next) => if request.action == :withdraw(tenant, latest) { latest = next }
+      :nothing => {}
+    }
   }
 
   true
 }
 
 spec fn released(tenant: Tenant, release: Release, at: Moment, is_confirmed: Bool) -> Block {
-  held = pools.Quarantine { tenant, released_at: at, is_confirmed, number: release.number }
+  held = Quarantine { tenant, released_at: at, is_confirmed, number: release.number }
   Block { range: release.range, status: :quarantined(held) }
 }
 
-// Makes a request, which may be refused, and returns true if it gave this ID to a tenant.
+// Makes a request, and returns true if it gave this ID to a tenant.
 fn gives_out(edit pool: Pool, request: Request, id: Id) -> Bool {
+  make(edit pool, request) is :leased(range) and range.has(id)
+}
+
+type Given = leased(Range) | numbered(Release) | nothing
+
+// Makes a request, which may be refused, and returns what the pool gave out.
+fn make(edit pool: Pool, request: Request) -> Given {
   {
     match request.action {
-      :allocate(tenant, count) => return pool.allocate(tenant, count, request.at).has(id)
+      :allocate(tenant, count) => return :leased(pool.allocate(tenant, count, request.at))
       :reserve(range) => pool.reserve(range, request.at)
-      :release(tenant) => _ = pool.release(tenant, request.at)
+      :release(tenant) => return :numbered(pool.release(tenant, request.at))
       :confirm(tenant, release) => pool.confirm(tenant, release)
+      :withdraw(tenant, release) => return :numbered(pool.withdraw(tenant, release, request.at))
     }
   } catch _ {}
 
-  false
+  :nothing
 }

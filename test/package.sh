@@ -43,6 +43,7 @@ test "a caller can store a pool its own way, and read it" {
   expect restored.free_ranges(now) == [Range { first: 120, last: 199 }]
   expect restored.release("web", now) fails Refusal.holds_nothing
   expect restored.release("db", now) == Release { range: db, number: 2 }
+  expect restored.withdraw("web", Release { range: web, number: 1 }, now).number == 3
 }
 STET
 
