@@ -33,6 +33,8 @@ A range is written FIRST-LAST, and includes both ends. A real pool would wait lo
 
 Each release takes the pool's next **release number**: 1, 2, 3 and so on, across all tenants. `release` prints it after the range, `list` shows it, and `confirm TENANT RANGE NUMBER` has to name it. So a `confirm` that's queued or retried can't count for a later release. In a state file from before releases were numbered, each quarantine has number 0, and the next number is 1.
 
+If you find leftover files after you've confirmed, `withdraw TENANT RANGE NUMBER` makes the quarantine unconfirmed again. It gives it the next release number, which it prints as `release` does, so the old `confirm` no longer counts. The wait ends when it would have. It works on an unconfirmed quarantine too, whose `confirm` may be on its way, but is refused once `list` shows the IDs as free.
+
 | Exit code | Meaning |
 |-|-|
 | 0 | It's done, and saved. |
@@ -71,7 +73,7 @@ test "a released range is reused after its quarantine" {
 }
 ```
 
-A call that's refused fails with a `Refusal`. `reserve` and `allocate` take time in proportion to the number of ranges in the pool, so pass a long list of reservations to `Pool.new`. `range_of`, `blocks_in_force` and `free_ranges` read a pool. To store one, save its four fields, with each quarantine's `number`, and pass them to `Pool.restore`. For a pool that was stored before releases were numbered, pass 1 as `next_number`. Check a name or a count from outside with `Tenant.of` or `Count.of`, since passing a bad one panics.
+`pool.withdraw(tenant, release, now)` returns the `Release` to confirm in place of the old one. A call that's refused fails with a `Refusal`. `reserve` and `allocate` take time in proportion to the number of ranges in the pool, so pass a long list of reservations to `Pool.new`. `range_of`, `blocks_in_force` and `free_ranges` read a pool. To store one, save its four fields, with each quarantine's `number`, and pass them to `Pool.restore`. For a pool that was stored before releases were numbered, pass 1 as `next_number`. Check a name or a count from outside with `Tenant.of` or `Count.of`, since passing a bad one panics.
 
 subids.stet lists the library's types, and src/pools.stet is the allocator. The state file, in src/state_file.stet, belongs to the command and isn't part of the package.
 

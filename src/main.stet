@@ -22,6 +22,7 @@ type Command =
   | allocate(tenant: Tenant, count: Count)  // lease a range, and print it as TENANT:FIRST:COUNT
   | release(tenant: Tenant)  // quarantine a tenant's range, and print FIRST-LAST NUMBER
   | confirm(tenant: Tenant, range: Range, number: ReleaseNumber)  // say a release's files are gone
+  | withdraw(tenant: Tenant, range: Range, number: ReleaseNumber)  // unconfirm it, and renumber it
   | list  // print every range, with its size and status
 
 data Init {
@@ -77,6 +78,11 @@ fn run(path: Path, command: Command) -> Text {
         and last state_file.encode(saved) returned _
         and awaits_confirmation(saved, tenant, range, loaded.next_number)
         and result == "{range} {loaded.next_number}\n"
+      :withdraw(tenant, range, _) => io.update returned _
+        and last state_file.decode returned loaded
+        and last state_file.encode(saved) returned _
+        and awaits_confirmation(saved, tenant, range, loaded.next_number)
+        and result == "{range} {loaded.next_number}\n"
       :list => last state_file.load returned loaded
         and last Clock.now returned now
         and result == listing.text(loaded, now)
@@ -113,6 +119,11 @@ fn run(path: Path, command: Command) -> Text {
     :confirm(tenant, range, number) => {
       state_file.update(path, (edit pool, _) => pool.confirm(tenant, Release { range, number }))
       ""
+    }
+    :withdraw(tenant, range, number) => {
+      named = Release { range, number }
+      release = state_file.update(path, (edit pool, now) => pool.withdraw(tenant, named, now))
+      "{release.range} {release.number}\n"
     }
     :list => listing.text(state_file.load(path), Clock.now())
   }
@@ -201,6 +212,7 @@ fn changed(take pool: Pool, command: Command, now: Moment) -> Pool {
     :allocate(tenant, count) => _ = pool.allocate(tenant, count, now)
     :release(tenant) => _ = pool.release(tenant, now)
     :confirm(tenant, range, number) => pool.confirm(tenant, Release { range, number })
+    :withdraw(tenant, range, number) => _ = pool.withdraw(tenant, Release { range, number }, now)
     :init(_, _) | :list => {}
   }
 

@@ -60,6 +60,51 @@ test "a confirmation that's repeated late doesn't clear a later release" with sc
   })
 }
 
+test "a withdrawn confirmation holds a range until the new number is confirmed" with scenarios {
+  confirms_in_time = each(true, false)
+  with_pool(() => {
+    expect subids("confirm web 130-159 1") == printed("")
+    scenarios.move_clock(30m)
+    expect subids("withdraw web 130-159 1") == printed("130-159 2\n")
+    expect subids("confirm web 130-159 1").exit_code == 1
+
+    if confirms_in_time { expect subids("confirm web 130-159 2") == printed("") }
+    scenarios.move_clock(29m)
+    expect subids("allocate mail 70").exit_code == 4
+    scenarios.move_clock(1m)
+    if not confirms_in_time {
+      expect subids("allocate mail 70").exit_code == 4
+      expect subids("confirm web 130-159 2") == printed("")
+    }
+
+    expect subids("withdraw web 130-159 2")
+      == failed(1, "that tenant doesn't have exactly that range in quarantine")
+    expect subids("allocate mail 70") == printed("mail:130:70\n")
+  })
+}
+
+test "a state file from before releases were numbered has number 0 for each" with scenarios {
+  old_file = """
+    \{"bounds": "100000-299999", "waiting_seconds": 604800, "blocks": [
+      \{"range": "100000-165535", "status": \{"quarantined":
+        \{"tenant": "db", "released_at": "2100-01-01T00:00:00.000Z", "is_confirmed": true}}},
+      \{"range": "165536-231071", "status": \{"quarantined":
+        \{"tenant": "web", "released_at": "2100-01-01T00:00:00.000Z", "is_confirmed": true}}}
+    ]}
+    """
+  scenarios.run(main, autostart: false, () => {
+    scenarios.write_file("pool.json", old_file)
+    expect subids("withdraw db 100000-165535 0") == printed("100000-165535 1\n")
+    expect subids("list").stdout.lines() == [
+      "100000-165535 65536 quarantined db unconfirmed wait-ends=2100-01-08T00:00:00.000Z release=1",
+      "165536-231071 65536 quarantined web confirmed wait-ends=2100-01-08T00:00:00.000Z release=0",
+      "231072-299999 68928 free",
+    ]
+    expect subids("confirm db 100000-165535 0").exit_code == 1
+    expect subids("confirm web 165536-231071 0") == printed("")
+  })
+}
+
 test "a waiting period may be given in days, with several reservations" with scenarios {
   scenarios.run(main, autostart: false, () => {
     expect subids("init 0-9 --wait 7d --reserve 8-20 --reserve 0-1") == printed("")
@@ -115,6 +160,11 @@ test "a refused command says why, and leaves the file as it was" with scenarios 
       failed(1, "that tenant doesn't have exactly that range in quarantine"),
     ),
     ("confirm web 130-159 0", failed(1, "that range's quarantine has another release number")),
+    (
+      "withdraw db 130-159 1",
+      failed(1, "that tenant doesn't have exactly that range in quarantine"),
+    ),
+    ("withdraw web 130-159 2", failed(1, "that range's quarantine has another release number")),
     ("init 0-9 --wait 1h", failed(5, `"pool.json": it already exists`)),
   )
   with_pool(() => {
@@ -148,6 +198,7 @@ fn arguments_for(request: Request) -> Text {
     :allocate(name, count) => "allocate {name} {count}"
     :release(name) => "release {name}"
     :confirm(name, range, number) => "confirm {name} {range.first}-{range.last} {number}"
+    :withdraw(name, range, number) => "withdraw {name} {range.first}-{range.last} {number}"
   }
 }
 
@@ -180,19 +231,29 @@ test "a wrong command line exits with 2" with scenarios {
     "reserve 5-4",
     "reserve 0-4294967295",
     "confirm web",
-    "confirm web 130-159",
-    "confirm web 130-159 -1",
-    "confirm web 130-159 1.0",
-    "confirm web 130-159 one",
-    "confirm web 130-159 ''",
     "init 0-9",
     "init 0-9 --wait=-1s",
   )
   with_pool(() => { expect subids(command).exit_code == 2 })
 }
 
+test "a release number that's missing, or isn't a whole number from 0 up, exits with 2"
+    with scenarios {
+  (command, number) = (each("confirm", "withdraw"), each("", "-1", "1.0", "one", "''"))
+  with_pool(() => {
+    expect subids("{command} web 130-159 {number}").exit_code == 2
+  })
+}
+
 test "a missing or damaged state file stops every command" with scenarios {
-  command = each("list", "reserve 1-2", "allocate web 1", "release web", "confirm web 1-2 1")
+  command = each(
+    "list",
+    "reserve 1-2",
+    "allocate web 1",
+    "release web",
+    "confirm web 1-2 1",
+    "withdraw web 1-2 1",
+  )
   scenarios.run(main, autostart: false, () => {
     expect subids(command) == failed(5, `"pool.json": no such file or folder`)
     expect scenarios.read_file("pool.json") is none
@@ -206,7 +267,13 @@ test "a missing or damaged state file stops every command" with scenarios {
 
 test "a state file with two hard links isn't changed until one is removed" with scenarios {
   name = each("pool.json", "hard.json", "symbolic.json")
-  change = each("allocate mail 5", "reserve 170-179", "release db", "confirm web 130-159 1")
+  change = each(
+    "allocate mail 5",
+    "reserve 170-179",
+    "release db",
+    "confirm web 130-159 1",
+    "withdraw web 130-159 1",
+  )
   with_pool(() => {
     listed = subids("list")
     scenarios.main_host().run_function(() => {
@@ -291,6 +358,7 @@ test "a power loss never undoes the file that a command found or left" with scen
     ("pool.json", "allocate mail 5"),
     ("pool.json", "release db"),
     ("pool.json", "confirm web 130-159 1"),
+    ("pool.json", "withdraw web 130-159 1"),
   )
 
   // Depending on where the kill came, the repeat is a change, a refusal or a save of the same
@@ -340,6 +408,7 @@ table Use        | arguments: Str {
   allocate_other | "--state pool.json allocate cache 30"
   reserve        | "--state pool.json reserve 165-169"
   confirm        | "--state pool.json confirm web 130-159 1"
+  withdraw       | "--state pool.json withdraw web 130-159 1"
   init           | "--state new.json init 0-9 --wait 1h"
   init_other     | "--state new.json init 10-19 --wait 1h"
   list           | "--state pool.json list"
@@ -352,7 +421,7 @@ test "two commands at once act as if one ran after the other" with scenarios {
 }
 
 test "a crash or a failing disk leaves the old state or the new one" with scenarios {
-  command = each(Use.allocate, Use.reserve, Use.confirm, Use.init)
+  command = each(Use.allocate, Use.reserve, Use.confirm, Use.withdraw, Use.init)
   with_pool(() => scenarios.check_all_or_nothing(command.arguments))
 }
 

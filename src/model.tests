@@ -22,6 +22,7 @@ pub type Step =
   | allocate(Name, SmallCount)
   | release(Name)
   | confirm(Name, SmallId, SmallNumber)
+  | withdraw(Name, SmallId, SmallNumber)
   | wait(Hours)
 
 pub type Request =
@@ -29,6 +30,7 @@ pub type Request =
   | allocate(Name, SmallCount)
   | release(Name)
   | confirm(Name, Range, ReleaseNumber)
+  | withdraw(Name, Range, ReleaseNumber)
 
 pub type Answer = done | range(Range) | numbered(Range, ReleaseNumber) | refused(Refusal)
 
@@ -79,6 +81,8 @@ pub fn Model.begin(edit self, step: Step) -> List<Request> {
     :release(name) => [:release(name)]
     :confirm(name, id, number) =>
       @guesses(name, id, number).map(((a, b, c)) => Request.confirm(a, b, c))
+    :withdraw(name, id, number) =>
+      @guesses(name, id, number).map(((a, b, c)) => Request.withdraw(a, b, c))
     :wait(hours) => {
       @now += hours * 1h
       []
@@ -112,14 +116,27 @@ pub fn Model.answer(edit self, request: Request) -> Answer {
       @mark(lease, :released(Release { name, lease, at: @now, is_confirmed: false, number }))
       :numbered(lease, number)
     }
-    :confirm(name, range, number) => {
+    :confirm(name, range, number) | :withdraw(name, range, number) => {
       :released(release) = copy @ids[range.first] else return :refused(:not_in_quarantine)
       if release.name != name or release.lease != range { return :refused(:not_in_quarantine) }
       if release.number != number { return :refused(:wrong_number) }
+      if request is :withdraw(_, _, _) { return @withdraw(release) }
       @mark(range, :released(Release { ..release, is_confirmed: true }))
       :done
     }
   }
+}
+
+fn Model.withdraw(edit self, release: Release) -> Answer {
+  if @is_free(release.lease.first) { return :refused(:not_in_quarantine) }
+  @numbers_given += 1
+  @mark(release.lease, :released(Release {
+    ..release,
+    is_confirmed: false,
+    number: @numbers_given,
+  }))
+
+  :numbered(release.lease, @numbers_given)
 }
 
 fn Model.reserve(edit self, range: Range) -> Answer {
@@ -211,6 +228,8 @@ fn ask(edit pool: Pool, request: Request, now: Moment) -> Answer {
       :allocate(name, count) => return :range(pool.allocate(name.name, count, now))
       :release(name) => return numbered(pool.release(name.name, now))
       :confirm(name, range, number) => pool.confirm(name.name, pools.Release { range, number })
+      :withdraw(name, range, number) =>
+        return numbered(pool.withdraw(name.name, pools.Release { range, number }, now))
     }
   } catch refusal {
     return :refused(refusal)

@@ -37,3 +37,15 @@ test "$("$PROGRAM" --state pool.json list | grep -c ' quarantined .* confirmed '
 # Each release took a number of its own.
 seq 30 > expected
 "$PROGRAM" --state pool.json list | sed 's/.* release=//' | sort -n | diff expected -
+
+# Every confirmation is withdrawn while it's being repeated. Whichever comes first, none is left.
+"$PROGRAM" --state pool.json list | sed 's/release=//' | awk '{ print $4, $1, $7 }' > releases
+while read -r release; do
+  "$PROGRAM" --state pool.json confirm $release 2>> errors &
+  "$PROGRAM" --state link.json withdraw $release >> withdrawn &
+done < releases
+wait
+
+seq 31 60 > expected
+cut -d' ' -f2 withdrawn | sort -n | diff expected -
+test "$("$PROGRAM" --state pool.json list | grep -c ' quarantined .* unconfirmed ')" = 30

@@ -44,7 +44,8 @@ change_and_list() {
   expect_exit 3 allocate web 4294967295
   subids reserve 4294967294-4294967294
   subids allocate web 65536 > lease
-  subids confirm web $(subids release web)
+  released=$(subids release web)
+  subids confirm web $(subids withdraw web $released)
   expect_equal "$(subids list | grep -c "$1")" "$2"
 }
 
