@@ -29,7 +29,7 @@ $ subids -s pool.json allocate mail 100000
 mail:166536:100000
 ```
 
-A range is written FIRST-LAST, and includes both ends. A real pool would wait longer, as in `--wait 7d`. `reserve FIRST-LAST` adds a reservation later. `allocate` takes the lowest gap that fits, and prints a line in the form of /etc/subuid. The command never reads or edits that file, and doesn't look for leftover files.
+A range is written FIRST-LAST, and includes both ends. A real pool would wait longer, as in `--wait 7d`. `init` refuses a pool that includes ID 0, which is root's, unless one of its reservations does too. `reserve FIRST-LAST` adds a reservation later. `allocate` takes the lowest gap that fits, and prints a line in the form of /etc/subuid. The command never reads or edits that file, and doesn't look for leftover files.
 
 Each release takes the pool's next **release number**: 1, 2, 3 and so on, across all tenants. `release` prints it after the range, `list` shows it, and `confirm TENANT RANGE NUMBER` has to name it. So a `confirm` that's queued or retried can't count for a later release. In a state file from before releases were numbered, each quarantine has number 0, and the next number is 1.
 
@@ -39,7 +39,7 @@ If you find leftover files after you've confirmed, `withdraw TENANT RANGE NUMBER
 |-|-|
 | 0 | It's done, and saved. |
 | 1 | It was refused, as when a tenant already holds a range. |
-| 2 | The command line is wrong. |
+| 2 | The command line is wrong, or `init` would have left ID 0 free. |
 | 3 | No gap is large enough, and quarantined space wouldn't make it fit. |
 | 4 | No gap is large enough, but quarantined space would make it fit. |
 | 5 | The state file is missing, damaged, hard-linked or can't be written or synced, or `init` found one there. |

@@ -15,6 +15,8 @@ data Options {
   state: cli.File,  // the file that keeps the pool between runs
   command: Command,
 }
+  where not leaves_root_free(command),
+    "the pool includes ID 0, which is root's, so reserve it or begin it higher"
 
 type Command =
   | init(pool: Range, Init)  // create a pool of the IDs FIRST-LAST
@@ -28,6 +30,10 @@ type Command =
 data Init {
   wait: WaitingPeriod,   // the least time that a released range stays in quarantine, such as 168h
   reserve: List<Range>,  // IDs that must never be allocated
+}
+
+fn leaves_root_free(command: Command) -> Bool {
+  command is :init(pool, init) and pool.has(0) and not init.reserve.any(range => range.has(0))
 }
 
 Options is cli.Cli { state as "-s --state FILE", command as "COMMAND" }
@@ -44,6 +50,8 @@ table Failure         | code: u8 {
 
 // Carries out a command, and returns what to print. Any change has been saved by then.
 fn run(path: Path, command: Command) -> Text {
+  proved require not leaves_root_free(command)
+
   // A change saves just what the library makes of the pool that was read, at a time since then.
   claim before state_file.encode(saved) {
     if command is :init(bounds, init) {
@@ -54,6 +62,11 @@ fn run(path: Path, command: Command) -> Text {
         and (after state_file.decode returned _ { Clock.now called })
         and saved == changed(loaded, command, now)
     }
+  }
+
+  // A new pool can't give anyone root's ID.
+  claim before state_file.create(_, pool) {
+    every now: Moment { not pools.is_free(pool, Range { first: 0, last: 0 }, now) }
   }
 
   claim never uses files except [state_file.create, state_file.load, state_file.update]

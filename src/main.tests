@@ -165,7 +165,7 @@ test "a refused command says why, and leaves the file as it was" with scenarios 
       failed(1, "that tenant doesn't have exactly that range in quarantine"),
     ),
     ("withdraw web 130-159 2", failed(1, "that range's quarantine has another release number")),
-    ("init 0-9 --wait 1h", failed(5, `"pool.json": it already exists`)),
+    ("init 1-9 --wait 1h", failed(5, `"pool.json": it already exists`)),
   )
   with_pool(() => {
     before = scenarios.read_file("pool.json")
@@ -231,8 +231,8 @@ test "a wrong command line exits with 2" with scenarios {
     "reserve 5-4",
     "reserve 0-4294967295",
     "confirm web",
-    "init 0-9",
-    "init 0-9 --wait=-1s",
+    "init 1-9",
+    "init 1-9 --wait=-1s",
   )
   with_pool(() => { expect subids(command).exit_code == 2 })
 }
@@ -242,6 +242,31 @@ test "a release number that's missing, or isn't a whole number from 0 up, exits 
   (command, number) = (each("confirm", "withdraw"), each("", "-1", "1.0", "one", "''"))
   with_pool(() => {
     expect subids("{command} web 130-159 {number}").exit_code == 2
+  })
+}
+
+test "init refuses a pool that would give out ID 0, and makes no file" with scenarios {
+  arguments = each("0-299999", "0-0", "0-299999 --reserve 1-99999")
+  scenarios.run(main, autostart: false, () => {
+    expect subids("init {arguments} --wait 7d") == failed(
+      2,
+      "the pool includes ID 0, which is root's, so reserve it or begin it higher (see --help)",
+    )
+    expect scenarios.read_file("pool.json") is none
+  })
+}
+
+test "a pool may include ID 0 if any reservation does" with scenarios {
+  scenarios.run(main, autostart: false, () => {
+    expect subids("init 0-9 --wait 7d --reserve 5-6 --reserve 0-0 --reserve 8-9") == printed("")
+    expect subids("allocate web 2") == printed("web:1:2\n")
+  })
+}
+
+test "an existing pool may give out ID 0" with scenarios {
+  scenarios.run(main, autostart: false, () => {
+    scenarios.write_file("pool.json", `{"bounds": "0-9", "waiting_seconds": 0, "blocks": []}`)
+    expect subids("allocate web 2") == printed("web:0:2\n")
   })
 }
 
@@ -340,12 +365,12 @@ test "what's reported after a crash survives a power loss" with scenarios {
 test "a pool that a second init finds survives a power loss" with scenarios {
   operation = each(1..=max_operations)
   scenarios.run(main, autostart: false, () => {
-    kill_at(operation, "--state pool.json init 0-9 --wait 1h")
+    kill_at(operation, "--state pool.json init 1-9 --wait 1h")
     expect [printed(""), failed(5, `"pool.json": it already exists`)].has(
-      subids("init 0-9 --wait 1h")
+      subids("init 1-9 --wait 1h")
     )
     scenarios.power_loss()
-    expect subids("list") == printed("0-9 10 free\n")
+    expect subids("list") == printed("1-9 9 free\n")
   })
 }
 
@@ -409,7 +434,7 @@ table Use        | arguments: Str {
   reserve        | "--state pool.json reserve 165-169"
   confirm        | "--state pool.json confirm web 130-159 1"
   withdraw       | "--state pool.json withdraw web 130-159 1"
-  init           | "--state new.json init 0-9 --wait 1h"
+  init           | "--state new.json init 1-9 --wait 1h"
   init_other     | "--state new.json init 10-19 --wait 1h"
   list           | "--state pool.json list"
 }

@@ -68,7 +68,7 @@ done
 for order in '2 2 80000' '80000 -2 2'; do
   for range in '&-&' '1-&'; do
     rm pool.json
-    subids init 0-4294967294 --wait 0s $(seq $order | sed "s/.*/--reserve=$range/")
-    change_and_list reserved 40001
+    subids init 0-4294967294 --wait 0s $(seq $order | sed "s/.*/--reserve=$range/") --reserve=0-0
+    change_and_list reserved 40002
   done
 done
