@@ -23,13 +23,25 @@ type Command =
   | reserve(range: Range)  // keep the IDs FIRST-LAST from ever being allocated
   | allocate(tenant: Tenant, count: Count)  // lease a range, and print it as TENANT:FIRST:COUNT
   | release(tenant: Tenant)  // quarantine a tenant's range, and print FIRST-LAST NUMBER
-  | confirm(tenant: Tenant, range: Range, number: ReleaseNumber)  // say a release's files are gone
-  | withdraw(tenant: Tenant, range: Range, number: ReleaseNumber)  // unconfirm it, and renumber it
+  | confirm(tenant: Tenant, range: Range, number: Number)  // say that a release's files are gone
+  | withdraw(tenant: Tenant, range: Range, number: Number)  // undo that, and print a new number
   | list  // print every range, with its size and status
 
 data Init {
   wait: WaitingPeriod,   // the least time that a released range stays in quarantine, such as 168h
   reserve: List<Range>,  // IDs that must never be allocated
+}
+
+// A release number as it's typed. One that's too large is still a whole number, so it's read as the
+// largest Size, which no quarantine has, and is refused as any other wrong number is.
+data Number { value: ReleaseNumber }
+
+Number is Shown, FromText {
+  misfit = "must be a whole number from 0 up"
+
+  fn text(self) -> Text { "{@value}" }
+
+  fn read(text: Str) -> Number? { Number { value: try text.parse_size_clamped() } }
 }
 
 fn leaves_root_free(command: Command) -> Bool {
@@ -130,11 +142,15 @@ fn run(path: Path, command: Command) -> Text {
       "{release.range} {release.number}\n"
     }
     :confirm(tenant, range, number) => {
-      state_file.update(path, (edit pool, _) => pool.confirm(tenant, Release { range, number }))
+      state_file.update(path, (edit pool, _) => pool.confirm(tenant, Release {
+        range,
+        number: number.value,
+      }))
+
       ""
     }
     :withdraw(tenant, range, number) => {
-      named = Release { range, number }
+      named = Release { range, number: number.value }
       release = state_file.update(path, (edit pool, now) => pool.withdraw(tenant, named, now))
       "{release.range} {release.number}\n"
     }
@@ -224,8 +240,9 @@ fn changed(take pool: Pool, command: Command, now: Moment) -> Pool {
     :reserve(range) => pool.reserve(range, now)
     :allocate(tenant, count) => _ = pool.allocate(tenant, count, now)
     :release(tenant) => _ = pool.release(tenant, now)
-    :confirm(tenant, range, number) => pool.confirm(tenant, Release { range, number })
-    :withdraw(tenant, range, number) => _ = pool.withdraw(tenant, Release { range, number }, now)
+    :confirm(tenant, range, number) => pool.confirm(tenant, Release { range, number: number.value })
+    :withdraw(tenant, range, number) =>
+      _ = pool.withdraw(tenant, Release { range, number: number.value }, now)
     :init(_, _) | :list => {}
   }
 

@@ -245,6 +245,16 @@ test "a release number that's missing, or isn't a whole number from 0 up, exits 
   })
 }
 
+test "a number that's too large for any release is a wrong number" with scenarios {
+  // These are 2^56 + 1 and 2^64 + 1, which would be web's number if they wrapped.
+  (command, number) =
+    (each("confirm", "withdraw"), each("72057594037927937", "18446744073709551617"))
+  with_pool(() => {
+    expect subids("{command} web 130-159 {number}")
+      == failed(1, "that range's quarantine has another release number")
+  })
+}
+
 test "init refuses a pool that would give out ID 0, and makes no file" with scenarios {
   arguments = each("0-299999", "0-0", "0-299999 --reserve 1-99999")
   scenarios.run(main, autostart: false, () => {
