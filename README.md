@@ -73,7 +73,7 @@ test "a released range is reused after its quarantine" {
 }
 ```
 
-`pool.withdraw(tenant, release, now)` returns the `Release` to confirm in place of the old one. A call that's refused fails with a `Refusal`. `reserve` and `allocate` take time in proportion to the number of ranges in the pool, so pass a long list of reservations to `Pool.new`. `range_of`, `blocks_in_force` and `free_ranges` read a pool. To store one, save its four fields, with each quarantine's `number`, and pass them to `Pool.restore`. For a pool that was stored before releases were numbered, pass 1 as `next_number`. Check a name or a count from outside with `Tenant.of` or `Count.of`, since passing a bad one panics.
+`pool.withdraw(tenant, release, now)` returns the `Release` to confirm in place of the old one. A call that's refused fails with a `Refusal`. `reserve` and `allocate` take time in proportion to the number of ranges in the pool, so pass a long list of reservations to `Pool.new`. `range_of`, `blocks_in_force` and `free_ranges` read a pool. To store one, save its four fields, with each quarantine's `number`, and pass them to `Pool.restore`. For a pool that was stored before releases were numbered, pass 1 as `next_number`. Check a name or a number from outside with `Tenant.of`, `Count.of` or `ReleaseNumber.of`, since passing a bad one panics.
 
 subids.stet lists the library's types, and src/pools.stet is the allocator. The state file, in src/state_file.stet, belongs to the command and isn't part of the package.
 
@@ -83,7 +83,10 @@ Of the library, for every pool, every series of requests and whatever times are 
 
 - A leased or quarantined range is inside the pool, and overlaps no reservation and no other such range.
 - A tenant gets exactly as many IDs as it asked for, in the lowest range that fits, and keeps them until it's released. A reserved ID is never given out.
-- A released ID isn't given out or reserved until its range has been confirmed and the whole waiting period has passed, going by those times.
+- A released ID isn't given out or reserved until that release has been confirmed and the whole waiting period has passed, going by those times.
+- A confirmation is accepted exactly if its tenant, range and number are all those of one quarantine, and changes no other. Confirming an earlier release never clears a later one.
+- Each release or withdrawal takes the next number, and nothing else takes one. No number is given out twice, even after its range has been reused. A restored pool has the numbers that it was given.
+- After a withdrawal, nobody is given the IDs until the new number has been confirmed and the wait from their release is over. A withdrawal is refused only if it names no unfinished quarantine, or the pool has used all 2^56 - 1 numbers.
 - A tenant that holds nothing is refused only if no gap is large enough, counting ranges whose quarantine has ended. The refusal says truly whether quarantined space would have made it fit.
 - A refused request leaves the pool as it was, and gives the right reason. `already_holds` names the range that the tenant holds, and `in_use` names the lowest lease or unfinished quarantine that the reservation overlaps.
 
@@ -96,8 +99,8 @@ Of the state file:
 
 Of the command, once its arguments have been parsed:
 
-- `init` saves a pool with just the bounds, period and reservations that it was given. Any other change saves just what the library makes of the pool that it read, at a time that it took from the clock after reading it. `list` and a refused command save nothing.
-- A change prints nothing on standard output, and doesn't exit with 0, until its save has succeeded. `allocate` prints the range that the tenant has in the saved pool, and `release` prints the range that it held, which the saved pool has in quarantine.
+- `init` saves a pool with just the bounds, period and reservations that it was given, and never one in which ID 0 is free. Any other change saves just what the library makes of the pool that it read, at a time that it took from the clock after reading it. `list` and a refused command save nothing.
+- A change prints nothing on standard output, and doesn't exit with 0, until its save has succeeded. `allocate` prints the range that the tenant has in the saved pool, and `release` prints the range that it held. The range and number that `release` or `withdraw` prints are those of an unconfirmed quarantine of that tenant's in the saved pool.
 - Codes 1, 3 and 4 are the library's own refusal of that request, with 3 and 4 as in the table. Code 6 means that the command succeeded.
 - `list` has a line for each reservation, lease and unfinished quarantine, lowest first. Its free ranges are exactly what could be allocated. No ID of the pool is left out, and only reservations overlap.
 
@@ -108,11 +111,12 @@ No index or sum in the library or the command can go out of range.
 ## What's only tested
 
 - That a valid command succeeds, how its arguments are parsed, and the wording of its messages and of each line that `list` prints. Generated requests are run through the library and through the command, and every answer and listing is compared with a model that tracks every ID.
+- That a state file from before releases were numbered opens with the right numbers, and that `init` exits with 2 when it would leave ID 0 free.
 - That a kill, a power loss or a failing disk leaves the old state or the new one, and that what `list`, a refusal or a repeated command reports after a kill survives a power loss. These run on a simulated disk.
 - That commands that run at once lose nothing, and that the time spent waiting for another one doesn't count toward a quarantine.
 - Which names a tenant may have, and that a repeated reservation is kept once.
 - That every command is quick on a full pool, and that another project can add the library and run the example above.
 
-Names, IDs and counts are checked at run time, as they're read from the command line or the file.
+Names, IDs, counts and release numbers are checked at run time, as they're read from the command line or the file.
 
 Nothing checks that the host's clock is right, or that a confirmation is true. The state file has no checksum, so an edit that leaves it a valid pool is believed.

@@ -22,7 +22,7 @@ Stored is Json
 
 test "a caller can check its input" {
   expect Tenant.of("a:b") is none and Count.of(0) is none and Id.of(-1) is none
-  expect WaitingPeriod.of(0s - 1s) is none
+  expect WaitingPeriod.of(0s - 1s) is none and ReleaseNumber.of(-1) is none
   expect Range.read("1-2") == Range { first: 1, last: 2 }
 }
 
