@@ -31,7 +31,7 @@ mail:166536:100000
 
 A range is written FIRST-LAST, and includes both ends. A real pool would wait longer, as in `--wait 7d`. `init` refuses a pool that includes ID 0, which is root's, unless one of its reservations does too. `reserve FIRST-LAST` adds a reservation later. `allocate` takes the lowest gap that fits, and prints a line in the form of /etc/subuid. The command never reads or edits that file, and doesn't look for leftover files.
 
-Each release takes the pool's next **release number**: 1, 2, 3 and so on, across all tenants. `release` prints it after the range, `list` shows it, and `confirm TENANT RANGE NUMBER` has to name it. So a `confirm` that's queued or retried can't count for a later release. In a state file from before releases were numbered, each quarantine has number 0, and the next number is 1.
+Each release takes the pool's next **release number**: 1, 2, 3 and so on, across all tenants. `release` prints it after the range, `list` shows it, and `confirm TENANT RANGE NUMBER` has to name it. So a `confirm` that's queued or retried can't count for a later release. In a state file from before releases were numbered, each quarantine has number 0, and the next number is 1. Once it has been saved again, an older `subids` refuses it.
 
 If you find leftover files after you've confirmed, `withdraw TENANT RANGE NUMBER` makes the quarantine unconfirmed again. It gives it the next release number, which it prints as `release` does, so the old `confirm` no longer counts. The wait ends when it would have. It works on an unconfirmed quarantine too, whose `confirm` may be on its way, but is refused once `list` shows the IDs as free.
 
