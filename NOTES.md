@@ -1,7 +1,7 @@
 # Notes
 
 ## Open questions
-None.
+- Should `allocate` refuse a name that begins with `#`? It's a valid tenant today, but its line in a subuid file is a comment, so `import` skips it and `check` always calls that lease `missing`. For now, the rule for names is unchanged.
 
 ## Rules that must always hold
 1. No ID that I hold is reserved, outside the pool, or held by another tenant.
@@ -13,19 +13,29 @@ None.
 7. No command turns one pool into two. A state file that has a second hard link isn't changed.
 8. A confirmation counts only for the release that it names. No pool gives out a release number twice, even after the earlier range has been reused.
 9. Once I've withdrawn a confirmation, nobody gets those IDs until I confirm with the new number and the whole wait has passed.
+10. An import is all or nothing. Once it has succeeded, no ID in that file is given to anyone else until its tenant has been released and that quarantine has ended.
+11. `check` exits with 0 exactly if every lease is in the file, and importing the file would succeed and add nothing.
+12. No command writes to the subuid file that it's given.
 
 ## Other rules
 - IDs run from 0 to 4294967294.
 - `init` exits with 2, and makes no file, if the pool includes ID 0 and none of its reservations does. Existing pools and the library may give out ID 0.
 - The pool's bounds and waiting period are fixed when it's created. The period may be zero, and a confirmation is still needed then.
 - A tenant's name can't be empty, or have a space, a colon or a control character. Names are compared exactly. One that begins with `-` has to come after `--` on the command line.
-- `list`, a refusal and an `init` that finds a file sync the state file's folder before they report, in case a killed command didn't. If that fails, they exit with 5.
+- `list`, `check`, `export`, a refusal and an `init` that finds a file sync the state file's folder before they report, in case a killed command didn't. If that fails, they exit with 5.
 - A tenant holds one range at a time, and is refused another, even of the same size.
 - Quarantine applies to the tenant that released the range too, since a new container may have an old one's name.
 - Reservations may overlap each other and reach outside the pool. They're listed as they were given, and repeating one changes nothing. A leased or quarantined range can't be reserved, and a reservation can't be taken back.
 - A refused request takes no release number. Numbers end at 2^56 - 1, and a pool that has used them all refuses a release or a withdrawal. A state file whose next number isn't above all of its quarantines' is damaged.
-- A confirmation names the tenant, the exact range and the number of one quarantine, and can't come before the release. It may come before the wait is over. Repeating it for the same release is harmless, but is refused once the quarantine has ended and anything has been allocated or reserved since.
+- A confirmation names the tenant, the exact range and the number of one quarantine, and can't come before the release. It may come before the wait is over. Repeating it for the same release is harmless, but is refused once the quarantine has ended and anything has been allocated, reserved or imported since. An import that adds nothing doesn't count.
 - A withdrawal names a quarantine as a confirmation does. It makes the quarantine unconfirmed, even if it already was, and gives it the next release number, so repeating one is refused. The wait ends when it would have. It's refused once `list` shows the IDs as free.
 - The waiting period runs from the release, and time spent waiting for the state file doesn't count. The host's clock is trusted. Setting it back makes the wait longer, and setting it forward makes it shorter, as does correcting a clock that was behind at the release.
 - A pool isn't tied to one file. A copy of the state file is a second pool, which gives out the same IDs and release numbers.
 - "Quarantined space would make it fit" means that one unbroken gap would be large enough if every quarantine ended, confirmed or not.
+- In a subuid file, empty lines and lines that begin with `#` are skipped, and so is an entry that repeats an earlier one exactly. Any other line is `NAME:FIRST:COUNT`, with a tenant's name, decimal numbers with no leading zeros, a COUNT of at least 1 and a last ID of at most 4294967294.
+- Only a line feed ends a line, and the last one is optional. So an entry that ends in CR LF is malformed, as is a line of spaces. An entry has to be UTF-8, and a comment doesn't.
+- A subuid file that can't be read or has a malformed line is exit 2, whatever is wrong with the state file. The message names the first such line, counting all lines from 1.
+- An entry gets the first verdict that fits: `present`, `ignored`, `quarantined`, `leased`, `partial`, `second`, `clash` or `new`. All but `present`, `ignored` and `new` are conflicts, and one conflict refuses the whole import.
+- An import makes an ordinary lease of each `new` entry, keeps the leases that the file doesn't mention, and takes no release number.
+- Rule 11 is about the pool, and not its file. `check` can exit with 0 on a state file that's hard-linked or read-only, where `import` exits with 5. If `check` finds differences and its output is lost, it exits with 6.
+- A file of 65,000 entries takes about a second at most, in any order and on any pool of that size.
