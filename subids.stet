@@ -22,3 +22,4 @@ pub type Block = pools.Block
 pub type Status = pools.Status
 pub type Quarantine = pools.Quarantine
 pub type Refusal = pools.Refusal
+pub type Entry = pools.Entry

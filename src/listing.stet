@@ -1,7 +1,7 @@
 // Shows a pool as text.
 
 import ./ids { Id, Range }
-import ./pools { Block, Pool, Status }
+import ./pools { Block, Entry, Pool, Refusal, Status, Tenant }
 
 // A free range has no status.
 data Row { range: Range, status: Status? }
@@ -69,4 +69,11 @@ fn describe(status: Status, waiting_period: Duration) -> Text {
       "quarantined {held.tenant} {confirmation} wait-ends={ends} release={held.number}"
     }
   }
+}
+
+// Returns the line of a subuid file for each lease, lowest first, or for just one tenant's.
+pub fn exported(pool: Pool, only: Tenant?) -> Text fails Refusal {
+  tenant = only else return pool.leases().map(entry => "{entry}\n").join("")
+  range = pool.range_of(tenant) else fail :holds_nothing
+  "{Entry { tenant, range }}\n"
 }

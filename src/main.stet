@@ -26,6 +26,7 @@ type Command =
   | confirm(tenant: Tenant, range: Range, number: Number)  // say that a release's files are gone
   | withdraw(tenant: Tenant, range: Range, number: Number)  // undo that, and print a new number
   | list  // print every range, with its size and status
+  | export(tenant: Tenant?)  // print every lease, or one tenant's, as TENANT:FIRST:COUNT
 
 data Init {
   wait: WaitingPeriod,   // the least time that a released range stays in quarantine, such as 168h
@@ -84,7 +85,10 @@ fn run(path: Path, command: Command) -> Text {
   claim never uses files except [state_file.create, state_file.load, state_file.update]
   claim io.update.calls.size <= 1
   claim before state_file.load(file) { file == path }
-  claim before io.update(file) { file == path and command is not :init(_, _) | :list }
+  claim before io.update(file) {
+    file == path and command is not :init(_, _) | :list | :export(_)
+  }
+
   claim before io.save_new(file, _) { file == path and command is :init(_, _) }
 
   // A command succeeds only once it's saved, and prints the range that's in the saved pool.
@@ -111,6 +115,8 @@ fn run(path: Path, command: Command) -> Text {
       :list => last state_file.load returned loaded
         and last Clock.now returned now
         and result == listing.text(loaded, now)
+      :export(tenant) =>
+        last state_file.load returned loaded and result == listing.exported(loaded, tenant)
     }
   }
 
@@ -119,9 +125,13 @@ fn run(path: Path, command: Command) -> Text {
     io.update never returned _
       and io.save_new never called
       and last state_file.decode returned loaded
-      and last Clock.now returned now
-      and refusal_of(loaded, command, now) is some(refusal)
-      and fails Refusal(refusal)
+      and if command is :export(some(tenant)) {
+        loaded.range_of(tenant) is none and fails Refusal(:holds_nothing)
+      } else {
+        last Clock.now returned now
+          and refusal_of(loaded, command, now) is some(refusal)
+          and fails Refusal(refusal)
+      }
   }
 
   match command {
@@ -155,6 +165,7 @@ fn run(path: Path, command: Command) -> Text {
       "{release.range} {release.number}\n"
     }
     :list => listing.text(state_file.load(path), Clock.now())
+    :export(tenant) => listing.exported(state_file.load(path), tenant)
   }
 }
 
@@ -243,7 +254,7 @@ fn changed(take pool: Pool, command: Command, now: Moment) -> Pool {
     :confirm(tenant, range, number) => pool.confirm(tenant, Release { range, number: number.value })
     :withdraw(tenant, range, number) =>
       _ = pool.withdraw(tenant, Release { range, number: number.value }, now)
-    :init(_, _) | :list => {}
+    :init(_, _) | :list | :export(_) => {}
   }
 
   pool

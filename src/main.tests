@@ -137,6 +137,17 @@ test "a listing shows every kind of range" with scenarios {
   })
 }
 
+test "export prints the leases, lowest first, or one tenant's" with scenarios {
+  with_pool(() => {
+    expect subids("allocate cache 5") == printed("cache:160:5\n")
+    expect subids("export") == printed("db:110:20\ncache:160:5\n")
+    expect subids("export cache") == printed("cache:160:5\n")
+
+    for tenant in ["db", "cache"] { expect subids("release {tenant}").exit_code == 0 }
+    expect subids("export") == printed("")
+  })
+}
+
 fn saved_release_time(block: Int) -> Moment {
   saved = json.parse(scenarios.read_file("pool.json") else panic("there's no state file"))
   saved.at("blocks").item(block).at("status").at("quarantined").at("released_at").decode<Moment>()
@@ -155,6 +166,7 @@ test "a refused command says why, and leaves the file as it was" with scenarios 
     ("allocate db 1", failed(1, "that tenant already holds 110-129")),
     ("reserve 159-170", failed(1, "that overlaps 130-159, which is leased or in quarantine")),
     ("release web", failed(1, "that tenant holds no range")),
+    ("export web", failed(1, "that tenant holds no range")),
     (
       "confirm db 110-129 1",
       failed(1, "that tenant doesn't have exactly that range in quarantine"),
@@ -231,6 +243,9 @@ test "a wrong command line exits with 2" with scenarios {
     "reserve 5-4",
     "reserve 0-4294967295",
     "confirm web",
+    "export a:b",
+    "export ''",
+    "export db web",
     "init 1-9",
     "init 1-9 --wait=-1s",
   )
@@ -283,6 +298,8 @@ test "an existing pool may give out ID 0" with scenarios {
 test "a missing or damaged state file stops every command" with scenarios {
   command = each(
     "list",
+    "export",
+    "export web",
     "reserve 1-2",
     "allocate web 1",
     "release web",
@@ -321,6 +338,7 @@ test "a state file with two hard links isn't changed until one is removed" with 
       "the state file has another hard link, so a change would split it into two pools",
     )
     expect run_command("--state {name} list") == listed
+    expect run_command("--state {name} export") == printed("db:110:20\n")
 
     scenarios.main_host().run_function(() => io.remove("hard.json"))
     expect run_command("--state symbolic.json {change}").exit_code == 0
@@ -355,8 +373,8 @@ test "what's reported after a crash survives a power loss" with scenarios {
   operation = each(1..=max_operations)
   state = each("pool.json", "elsewhere/link.json")
 
-  // The second is refused, and names any range of mail's.
-  report = each("list", "allocate mail 41")
+  // The allocation is refused, and names any range of mail's.
+  report = each("list", "allocate mail 41", "export mail")
   with_pool(() => {
     scenarios.main_host().run_function(() => {
       io.make_folders("elsewhere")

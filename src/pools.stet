@@ -3,6 +3,8 @@
 //
 // It reads no file and no clock. A call whose answer depends on the time is given it as `now`.
 
+part entries
+
 import ./gaps
 import ./ids { Count, Range }
 
