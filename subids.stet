@@ -23,3 +23,5 @@ pub type Status = pools.Status
 pub type Quarantine = pools.Quarantine
 pub type Refusal = pools.Refusal
 pub type Entry = pools.Entry
+pub type Verdict = pools.Verdict
+pub type Finding = pools.Finding

@@ -4,7 +4,7 @@
 import ./helpers { span }
 import ./ids { Range }
 import ./listing
-import ./pools { Block, Pool, Quarantine, Refusal, ReleaseNumber }
+import ./pools { Block, Entry, Finding, Pool, Quarantine, Refusal, ReleaseNumber, Verdict }
 
 // The pool is 2-13, so that reservations can reach outside it on both sides.
 const pool_first = 2
@@ -16,6 +16,13 @@ pub type SmallCount = Int where 1 <= it <= 13
 pub type Hours = Int where -1 <= it <= 3  // The clock may be set back.
 pub type SmallNumber = Int where 0 <= it <= 4
 pub type Name = web | db | mail
+
+// A line of a subuid file, as a name, a first ID and how many IDs follow it.
+pub type Line = (Name, SmallId, SmallNumber)
+
+pub fn entry_for(line: Line) -> Entry {
+  Entry { tenant: line.0.name, range: span(line.1, min(line.1 + line.2, 15)) }
+}
 
 pub type Step =
   | reserve(SmallId, SmallId)
@@ -162,6 +169,39 @@ fn Model.allocate(edit self, name: Name, count: Int) -> Answer {
   :range(run)
 }
 
+pub fn Model.verdicts(self, entries: [Entry]) -> List<Finding> {
+  var distinct = List<Entry>()
+  for entry in entries { distinct.push_unique(entry) }
+  distinct.map(entry => {
+    clashes = distinct.any(
+      other => other != entry
+        and @early_verdict(other) is none
+        and (other.tenant == entry.tenant or ids_in(other.range).any(id => entry.range.has(id)))
+    )
+    Finding { entry, verdict: @early_verdict(entry) else if clashes { :clash } else { :new } }
+  })
+}
+
+// These are the ticket's verdicts 1 to 6.
+fn Model.early_verdict(self, entry: Entry) -> Verdict? {
+  (held, wanted) = (@held_by(name_of(entry)), ids_in(entry.range))
+  if held == entry.range { return :present }
+  if wanted.all(id => @is_off_limits(id)) { return :ignored }
+  if wanted.any(id => @ids[id] is :released(_) and not @is_free(id)) { return :quarantined }
+  if wanted.any(id => @ids[id] is :held(_)) { return :leased }
+  if wanted.any(id => @is_off_limits(id)) { return :partial }
+  if held is not none { return :second }
+  none
+}
+
+fn Model.is_off_limits(self, id: Int) -> Bool {
+  @ids[id] is :reserved or id < pool_first or id > pool_last
+}
+
+fn name_of(entry: Entry) -> Name {
+  Name.from_name(entry.tenant) else panic("the model's entries only use its names")
+}
+
 fn Model.mark(edit self, range: Range, use: Use) {
   for id in ids_in(range) { @ids[id] = use }
 }
@@ -252,9 +292,14 @@ pub const opening: List<Step> = [
 
 type OpeningSize = Int where 0 <= it <= 6
 
-test "a pool agrees with a record of every ID" (opening_size: OpeningSize, steps: List<Step>) {
+test "a pool agrees with a record of every ID" (
+  opening_size: OpeningSize,
+  steps: List<Step>,
+  lines: List<Line>,
+) {
   var pool = Pool.new(span(pool_first, pool_last), wait_hours * 1h)
   var model = Model.new(Moment.epoch())
+  entries = lines.map(entry_for)
   for step in opening[..opening_size] + steps {
     for request in model.begin(step) {
       expect ask(edit pool, request, model.now) == model.answer(request)
@@ -266,5 +311,6 @@ test "a pool agrees with a record of every ID" (opening_size: OpeningSize, steps
     for i in 1..free.size { expect free[i - 1].last + 1 < free[i].first }
     for name in Name.all { expect pool.range_of(name.name) == model.held_by(name) }
     expect listing.text(pool, model.now) == model.listing()
+    expect pool.verdicts(entries, model.now) == model.verdicts(entries)
   }
 }
