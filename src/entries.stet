@@ -17,6 +17,12 @@ pub fn Pool.leases(self) -> List<Entry> {
   })
 }
 
+// Returns the leases that aren't among these entries, lowest first.
+pub fn Pool.missing_from(self, entries: [Entry]) -> List<Entry> {
+  listed = Set.of(entries)
+  @leases().filter(lease => not listed.has(lease))
+}
+
 // How an entry stands with a pool. It gets the first of these that fits.
 pub table Verdict | is_conflict: Bool {
   present         | false  // That tenant's lease is exactly this range.

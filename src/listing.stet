@@ -77,3 +77,11 @@ pub fn exported(pool: Pool, only: Tenant?) -> Text fails Refusal {
   range = pool.range_of(tenant) else fail :holds_nothing
   "{Entry { tenant, range }}\n"
 }
+
+// Returns a line for each entry that's a conflict or new, and then for each lease that has none.
+pub fn differences(pool: Pool, entries: [Entry], now: Moment) -> Text {
+  found = pool.verdicts(entries, now).filter(finding => finding.verdict is not :present | :ignored)
+  lines = found.map(finding => "{finding.verdict} {finding.entry}\n")
+    + pool.missing_from(entries).map(lease => "missing {lease}\n")
+  lines.join("")
+}

@@ -9,6 +9,7 @@ import ./ids { Count, Range }
 import ./listing
 import ./pools { Pool, Refusal, Release, ReleaseNumber, Tenant, WaitingPeriod }
 import ./state_file { Damaged, HardLinked }
+import ./subuid_file { BadFile }
 
 // Allocates ranges of subordinate user IDs, and quarantines the ones that are released.
 data Options {
@@ -26,6 +27,7 @@ type Command =
   | confirm(tenant: Tenant, range: Range, number: Number)  // say that a release's files are gone
   | withdraw(tenant: Tenant, range: Range, number: Number)  // undo that, and print a new number
   | list  // print every range, with its size and status
+  | check(file: cli.File)  // print where a subuid file differs from the pool
   | export(tenant: Tenant?)  // print every lease, or one tenant's, as TENANT:FIRST:COUNT
 
 data Init {
@@ -52,13 +54,15 @@ fn leaves_root_free(command: Command) -> Bool {
 Options is cli.Cli { state as "-s --state FILE", command as "COMMAND" }
 Init is cli.Cli { wait as "--wait TIME", reserve as "--reserve FIRST-LAST" }
 
-// Code 2 is for a wrong command line.
+// Code 2 is for a wrong command line too.
 table Failure         | code: u8 {
   refused             | 1
+  bad_subuid_file     | 2
   no_room             | 3
   room_is_quarantined | 4
   bad_state_file      | 5
   output_lost         | 6
+  file_differs        | 7
 }
 
 // Carries out a command, and returns what to print. Any change has been saved by then.
@@ -82,11 +86,16 @@ fn run(path: Path, command: Command) -> Text {
     every now: Moment { not pools.is_free(pool, Range { first: 0, last: 0 }, now) }
   }
 
-  claim never uses files except [state_file.create, state_file.load, state_file.update]
+  claim never uses files except [
+    state_file.create,
+    state_file.load,
+    state_file.update,
+    subuid_file.read,
+  ]
   claim io.update.calls.size <= 1
   claim before state_file.load(file) { file == path }
   claim before io.update(file) {
-    file == path and command is not :init(_, _) | :list | :export(_)
+    file == path and command is not :init(_, _) | :list | :check(_) | :export(_)
   }
 
   claim before io.save_new(file, _) { file == path and command is :init(_, _) }
@@ -115,6 +124,10 @@ fn run(path: Path, command: Command) -> Text {
       :list => last state_file.load returned loaded
         and last Clock.now returned now
         and result == listing.text(loaded, now)
+      :check(file) => last subuid_file.read(file.path()) returned lines
+        and last state_file.load returned loaded
+        and last Clock.now returned now
+        and result == listing.differences(loaded, subuid_file.entries(lines), now)
       :export(tenant) =>
         last state_file.load returned loaded and result == listing.exported(loaded, tenant)
     }
@@ -165,6 +178,10 @@ fn run(path: Path, command: Command) -> Text {
       "{release.range} {release.number}\n"
     }
     :list => listing.text(state_file.load(path), Clock.now())
+    :check(file) => {
+      entries = subuid_file.entries(subuid_file.read(file.path()))
+      listing.differences(state_file.load(path), entries, Clock.now())
+    }
     :export(tenant) => listing.exported(state_file.load(path), tenant)
   }
 }
@@ -200,18 +217,25 @@ fn main() -> u8 {
   // These are the exit codes that README.md gives, for a command line that was understood.
   claim after cli.read<Options> returned _ {
     run called
-      and (result == 0) == (io.write_stdout returned _)
-      and (result == 0 or result == 6) == (run returned _)
+      and (result == 0 or result == 7) == (io.write_stdout returned _)
+      and (result == 0 or result == 6 or result == 7) == (run returned _)
+      and (result == 7)
+        == (io.write_stdout returned _
+          and last run(_, command) returned text
+          and command is :check(_)
+          and text != "")
+      and (result == 2) == (run failed BadFile(_))
       and (result == 1 or result == 3 or result == 4) == (run failed Refusal(_))
       and (result == 3) == (run failed Refusal(:no_room))
       and (result == 4) == (run failed Refusal(:room_is_quarantined))
-      and result is 0 | 1 | 3 | 4 | 5 | 6
+      and result <= 7
   }
 
   options = cli.read<Options>("subids") catch e { return cli.report(e) }
   output = run(options.state.path(), options.command) catch e {
     return match e {
       Refusal(refusal) => report(failure_for(refusal), "{refusal}")
+      BadFile(problem) => report(:bad_subuid_file, "{problem}")
       Damaged(damaged) => report(:bad_state_file, "the state file is damaged: {damaged.reason}")
       HardLinked(_) => report(
         :bad_state_file,
@@ -225,7 +249,7 @@ fn main() -> u8 {
     return report(:output_lost, "the command succeeded, but its output was lost: {e}")
   }
 
-  0
+  if options.command is :check(_) and output != "" { Failure.file_differs.code } else { 0 }
 }
 
 // The rest of this file defines the terms that the claims use.
@@ -254,7 +278,7 @@ fn changed(take pool: Pool, command: Command, now: Moment) -> Pool {
     :confirm(tenant, range, number) => pool.confirm(tenant, Release { range, number: number.value })
     :withdraw(tenant, range, number) =>
       _ = pool.withdraw(tenant, Release { range, number: number.value }, now)
-    :init(_, _) | :list | :export(_) => {}
+    :init(_, _) | :list | :check(_) | :export(_) => {}
   }
 
   pool

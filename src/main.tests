@@ -16,9 +16,10 @@ fn failed(exit_code: u8, message: Str) -> CommandResult {
 }
 
 // Runs a scene on a pool of 100-199, in which 100-109 is reserved, db holds 110-129, and web has
-// just released 130-159.
+// just released 130-159. The file `subuid` has db's lease and two new entries.
 fn with_pool(scene: fn()) {
   scenarios.run(main, autostart: false, () => {
+    scenarios.write_file("subuid", "ann:190:5\ndb:110:20\nmail:165:5\n")
     expect subids("init 100-199 --wait 1h --reserve 100-109") == printed("")
     expect subids("allocate db 20") == printed("db:110:20\n")
     expect subids("allocate web 30") == printed("web:130:30\n")
@@ -148,6 +149,90 @@ test "export prints the leases, lowest first, or one tenant's" with scenarios {
   })
 }
 
+// Writes a pool and a subuid file that have drifted apart in every way.
+fn write_drifted_files() {
+  pool = """
+    \{"bounds": "1000-1999", "waiting_seconds": 604800, "next_number": 3, "blocks": [
+      \{"range": "1000-1099", "status": "reserved"},
+      \{"range": "1100-1199", "status": \{"leased": "web"}},
+      \{"range": "1200-1299", "status": \{"quarantined": \{"tenant": "db",
+        "released_at": "2100-01-01T00:00:00.000Z", "is_confirmed": true, "number": 2}}},
+      \{"range": "1300-1399", "status": \{"quarantined": \{"tenant": "old",
+        "released_at": "2020-01-01T00:00:00.000Z", "is_confirmed": true, "number": 1}}},
+      \{"range": "1400-1499", "status": \{"leased": "mail"}}
+    ]}
+    """
+  subuid = """
+    # drifted
+    ann:1300:100
+    web:1100:100
+    db:1200:100
+    x:1450:100
+    y:1990:20
+    web:1600:10
+    q:1709:10
+    p:1700:10
+    z:900:200
+    r:1540:20
+    """
+  scenarios.write_file("pool.json", pool)
+  scenarios.write_file("subuid", "{subuid}\n")
+}
+
+fn differs(lines: [Str]) -> CommandResult {
+  CommandResult { exit_code: 7, stdout: lines.join("\n") + "\n" }
+}
+
+test "check prints the conflicts and new entries, and then the missing leases" with scenarios {
+  scenarios.run(main, autostart: false, () => {
+    write_drifted_files()
+    before = scenarios.read_file("pool.json")
+    expect subids("check subuid") == differs([
+      "new ann:1300:100",
+      "quarantined db:1200:100",
+      "leased x:1450:100",
+      "partial y:1990:20",
+      "second web:1600:10",
+      "clash q:1709:10",
+      "clash p:1700:10",
+      "new r:1540:20",
+      "missing mail:1400:100",
+    ])
+    expect subids("export ann") == failed(1, "that tenant holds no range")
+    expect scenarios.read_file("pool.json") == before
+  })
+}
+
+test "check is silent while the file agrees, and notices a line that's left in" with scenarios {
+  with_pool(() => {
+    scenarios.write_file("subuid", "root:1:1\ndb:110:20\ndb:100:10\ndb:110:20")
+    expect subids("check subuid") == printed("")
+    expect subids("release db").exit_code == 0
+    expect subids("check subuid") == differs(["quarantined db:110:20"])
+  })
+}
+
+test "a lease whose name begins with # is always missing" with scenarios {
+  with_pool(() => {
+    expect subids("allocate '#1' 5") == printed("#1:160:5\n")
+    scenarios.write_file("subuid", subids("export").stdout)
+    expect subids("check subuid") == differs(["missing #1:160:5"])
+  })
+}
+
+test "a subuid file that's malformed or can't be read exits with 2" with scenarios {
+  command = "check"
+  with_pool(() => {
+    before = scenarios.read_file("pool.json")
+    scenarios.write_file("bad", "db:1200:100\n\nb:01600:10\nc:1700\n")
+    expect subids("{command} bad") == failed(2, "line 3 isn't a valid NAME:FIRST:COUNT")
+    expect subids("{command} pool.json") == failed(2, "line 1 isn't a valid NAME:FIRST:COUNT")
+    expect subids("{command} gone") == failed(2, `"gone": no such file or folder`)
+    expect run_command("--state gone.json {command} bad").exit_code == 2
+    expect scenarios.read_file("pool.json") == before
+  })
+}
+
 fn saved_release_time(block: Int) -> Moment {
   saved = json.parse(scenarios.read_file("pool.json") else panic("there's no state file"))
   saved.at("blocks").item(block).at("status").at("quarantined").at("released_at").decode<Moment>()
@@ -243,6 +328,7 @@ test "a wrong command line exits with 2" with scenarios {
     "reserve 5-4",
     "reserve 0-4294967295",
     "confirm web",
+    "check",
     "export a:b",
     "export ''",
     "export db web",
@@ -298,6 +384,7 @@ test "an existing pool may give out ID 0" with scenarios {
 test "a missing or damaged state file stops every command" with scenarios {
   command = each(
     "list",
+    "check subuid",
     "export",
     "export web",
     "reserve 1-2",
@@ -307,6 +394,7 @@ test "a missing or damaged state file stops every command" with scenarios {
     "withdraw web 1-2 1",
   )
   scenarios.run(main, autostart: false, () => {
+    scenarios.write_file("subuid", "web:1:2\n")
     expect subids(command) == failed(5, `"pool.json": no such file or folder`)
     expect scenarios.read_file("pool.json") is none
 
@@ -339,6 +427,8 @@ test "a state file with two hard links isn't changed until one is removed" with 
     )
     expect run_command("--state {name} list") == listed
     expect run_command("--state {name} export") == printed("db:110:20\n")
+    expect run_command("--state {name} check subuid")
+      == differs(["new ann:190:5", "new mail:165:5"])
 
     scenarios.main_host().run_function(() => io.remove("hard.json"))
     expect run_command("--state symbolic.json {change}").exit_code == 0
@@ -374,7 +464,7 @@ test "what's reported after a crash survives a power loss" with scenarios {
   state = each("pool.json", "elsewhere/link.json")
 
   // The allocation is refused, and names any range of mail's.
-  report = each("list", "allocate mail 41", "export mail")
+  report = each("list", "allocate mail 41", "export mail", "check subuid")
   with_pool(() => {
     scenarios.main_host().run_function(() => {
       io.make_folders("elsewhere")

@@ -46,14 +46,12 @@ test "the first malformed line is named" {
     "a:2:9223372036854775807",
     "a:18446744073709551617:1",
   )
-  expect parse("b:1:1\n\n{line}\nc\n") fails Malformed { line_number: 3 }
+  expect parse("b:1:1\n\n{line}\nc\n") fails :malformed(3)
 }
 
 test "an entry has to be UTF-8, and a comment doesn't" {
   latin1: List<u8> = [0xe9]
-  expect parse(concat(["# caf", latin1, "\ncaf", latin1, ":1:1"])) fails Malformed {
-    line_number: 2,
-  }
+  expect parse(concat(["# caf", latin1, "\ncaf", latin1, ":1:1"])) fails :malformed(2)
 }
 
 test "an entry reads back from its text" (entry: Entry) { expect parse_entry("{entry}") == entry }
