@@ -25,3 +25,4 @@ pub type Refusal = pools.Refusal
 pub type Entry = pools.Entry
 pub type Verdict = pools.Verdict
 pub type Finding = pools.Finding
+pub type Imported = pools.Imported

@@ -50,6 +50,32 @@ pub fn Pool.verdicts(self, entries: [Entry], now: Moment) -> List<Finding> {
   })
 }
 
+// How many entries of an import were `new`, `present` and `ignored`.
+pub data Imported { added: Size, present: Size, ignored: Size }
+
+// Leases each `new` entry exactly its IDs. If any entry is a conflict, it leases none of them.
+pub fn Pool.import_entries(edit self, entries: [Entry], now: Moment) -> Imported fails Refusal {
+  findings = @verdicts(entries, now)
+  if findings.first_where(finding => finding.verdict.is_conflict) is some(conflict) {
+    fail :conflict(conflict)
+  }
+
+  added = findings.filter(finding => finding.verdict is :new).map(finding => finding.entry.lease())
+  if not added.is_empty() {
+    var blocks = @blocks_in_force(now) + added
+    blocks.sort_by_int(block => block.range.first)
+    @blocks = blocks
+  }
+
+  Imported {
+    added: findings.count(finding => finding.verdict is :new),
+    present: findings.count(finding => finding.verdict is :present),
+    ignored: findings.count(finding => finding.verdict is :ignored),
+  }
+}
+
+fn Entry.lease(self) -> Block { Block { range: @range, status: :leased(@tenant) } }
+
 // A pool at one moment, arranged so that judging an entry doesn't visit every block. In each list,
 // the ranges are lowest first and don't overlap.
 type Index {

@@ -63,3 +63,43 @@ test "an entry that's repeated is judged once, where it first came" {
   expect busy_pool().verdicts([a, b, a], noon)
     == [Finding { entry: a, verdict: :new }, Finding { entry: b, verdict: :new }]
 }
+
+test "an import leases the new entries, and keeps the leases that it doesn't mention" {
+  var pool = busy_pool()
+  (ann, bob, root) = (entry("ann", 170, 179), entry("bob", 130, 139), entry("root", 0, 0))
+  expect pool.import_entries([ann, root, bob, ann, root], noon)
+    == Imported { added: 2, present: 0, ignored: 1 }
+  expect pool.leases() == [entry("web", 110, 119), bob, ann]
+  expect pool.missing_from([ann, root]) == [entry("web", 110, 119), bob]
+  expect pool.import_entries([ann, root, bob], noon)
+    == Imported { added: 0, present: 2, ignored: 1 }
+}
+
+test "an imported lease is an ordinary one, and took no release number" {
+  var pool = busy_pool()
+  _ = pool.import_entries([entry("ann", 160, 199)], noon)
+  expect pool.allocate("ann", 1, noon) fails :already_holds(_)
+  expect pool.allocate("bob", 40, noon) fails :no_room
+  expect pool.release("ann", noon) == Release { range: span(160, 199), number: 2 }
+  expect pool.allocate("bob", 40, noon) fails :room_is_quarantined
+}
+
+test "an import with a conflict names the first, and changes nothing" {
+  var pool = busy_pool()
+  entries = [entry("a", 130, 131), entry("b", 170, 171), entry("c", 110, 110), entry("b", 160, 161)]
+  first = Finding { entry: entries[1], verdict: :clash }
+  expect pool.import_entries(entries, noon + 1h) fails :conflict(first)
+  expect pool == busy_pool()
+}
+
+test "a clock that goes back doesn't bring a quarantine back over an imported lease" {
+  var pool = busy_pool()
+  _ = pool.import_entries([entry("ann", 125, 135)], noon + 1h)
+  expect pool.free_ranges(noon) == [span(120, 124), span(136, 149), span(160, 199)]
+}
+
+test "an import that adds nothing leaves the pool as it was" {
+  var pool = busy_pool()
+  _ = pool.import_entries([entry("web", 110, 119)], noon + 1h)
+  expect pool == busy_pool()
+}

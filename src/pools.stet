@@ -63,6 +63,7 @@ pub type Refusal =
   | not_in_quarantine     // The tenant has no such range to confirm or withdraw.
   | wrong_number          // The tenant has that range in quarantine, under another release number.
   | out_of_numbers        // The pool has given out every release number.
+  | conflict(Finding)     // This is the first entry of an import that's a conflict.
 
 pub Refusal is Shown {
   fn text(self) -> Text {
@@ -75,6 +76,7 @@ pub Refusal is Shown {
       :not_in_quarantine => "that tenant doesn't have exactly that range in quarantine"
       :wrong_number => "that range's quarantine has another release number"
       :out_of_numbers => "the pool has run out of release numbers"
+      :conflict(found) => "{found.entry} has the verdict {found.verdict}, so nothing was imported"
     }
   }
 }

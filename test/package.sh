@@ -14,7 +14,7 @@ grep -q '^test ' src/readme.tests
 # This uses the types and calls that the README's example doesn't.
 cat > src/main.tests <<'STET'
 import json { Json }
-import host/subids { Block, Count, Id, Pool, Quarantine, Range, Refusal, Release, ReleaseNumber, Status, Tenant, WaitingPeriod }
+import host/subids { Block, Count, Entry, Finding, Id, Imported, Pool, Quarantine, Range, Refusal, Release, ReleaseNumber, Status, Tenant, Verdict, WaitingPeriod }
 
 data Stored { bounds: Range, blocks: List<Block>, next_number: ReleaseNumber }
 
@@ -44,6 +44,19 @@ test "a caller can store a pool its own way, and read it" {
   expect restored.release("web", now) fails Refusal.holds_nothing
   expect restored.release("db", now) == Release { range: db, number: 2 }
   expect restored.withdraw("web", Release { range: web, number: 1 }, now).number == 3
+}
+
+test "a caller can judge and import entries" {
+  now = Moment.epoch()
+  var pool = Pool.new(Range { first: 100, last: 199 }, 1h)
+  web = Entry { tenant: "web", range: Range { first: 150, last: 159 } }
+  expect pool.verdicts([web], now) == [Finding { entry: web, verdict: Verdict.new }]
+  expect pool.import_entries([web], now) == Imported { added: 1, present: 0, ignored: 0 }
+  expect pool.leases() == [web] and pool.missing_from([]) == [web] and "{web}" == "web:150:10"
+
+  db = Entry { ..web, tenant: "db" }
+  expect pool.verdicts([db], now)[0].verdict.is_conflict
+  expect pool.import_entries([db], now) fails Refusal.conflict(_)
 }
 STET
 
