@@ -3,3 +3,5 @@
 import ./ids { Id, Range }
 
 pub fn span(first: Id, last: Id) -> Range { Range { first, last } }
+
+pub fn as_lines(lines: [Text]) -> Text { lines.map(line => "{line}\n").join("") }

@@ -7,7 +7,7 @@ import io
 import system
 import ./ids { Count, Range }
 import ./listing
-import ./pools { Pool, Refusal, Release, ReleaseNumber, Tenant, WaitingPeriod }
+import ./pools { Entry, Finding, Pool, Refusal, Release, ReleaseNumber, Tenant, WaitingPeriod }
 import ./state_file { Damaged, HardLinked }
 import ./subuid_file { BadFile }
 
@@ -27,6 +27,7 @@ type Command =
   | confirm(tenant: Tenant, range: Range, number: Number)  // say that a release's files are gone
   | withdraw(tenant: Tenant, range: Range, number: Number)  // undo that, and print a new number
   | list  // print every range, with its size and status
+  | import(file: cli.File)  // lease the new entries of a subuid file, or none if any conflicts
   | check(file: cli.File)  // print where a subuid file differs from the pool
   | export(tenant: Tenant?)  // print every lease, or one tenant's, as TENANT:FIRST:COUNT
 
@@ -65,6 +66,9 @@ table Failure         | code: u8 {
   file_differs        | 7
 }
 
+// The library's refusal of an import, with the line that its entry is first on.
+data Conflict { line_number: Int, finding: Finding }
+
 // Carries out a command, and returns what to print. Any change has been saved by then.
 fn run(path: Path, command: Command) -> Text {
   proved require not leaves_root_free(command)
@@ -77,7 +81,12 @@ fn run(path: Path, command: Command) -> Text {
       last state_file.decode returned loaded
         and last Clock.now returned now
         and (after state_file.decode returned _ { Clock.now called })
-        and saved == changed(loaded, command, now)
+        and if command is :import(file) {
+          last subuid_file.read(file.path()) returned lines
+            and saved == imported(loaded, subuid_file.entries(lines), now)
+        } else {
+          saved == changed(loaded, command, now)
+        }
     }
   }
 
@@ -124,6 +133,7 @@ fn run(path: Path, command: Command) -> Text {
       :list => last state_file.load returned loaded
         and last Clock.now returned now
         and result == listing.text(loaded, now)
+      :import(_) => io.update returned _
       :check(file) => last subuid_file.read(file.path()) returned lines
         and last state_file.load returned loaded
         and last Clock.now returned now
@@ -178,12 +188,27 @@ fn run(path: Path, command: Command) -> Text {
       "{release.range} {release.number}\n"
     }
     :list => listing.text(state_file.load(path), Clock.now())
+    :import(file) => import_lines(path, subuid_file.read(file.path()))
     :check(file) => {
       entries = subuid_file.entries(subuid_file.read(file.path()))
       listing.differences(state_file.load(path), entries, Clock.now())
     }
     :export(tenant) => listing.exported(state_file.load(path), tenant)
   }
+}
+
+fn import_lines(path: Path, lines: [subuid_file.Line]) -> Text {
+  entries = subuid_file.entries(lines)
+  counts = state_file.update(
+    path,
+    (edit pool, now) => pool.import_entries(entries, now),
+  ) catch Refusal(:conflict(finding)) {
+    line = lines.first_where(line => line.entry == finding.entry)
+      else panic("the conflict is one of the entries")
+    fail Conflict { line_number: line.number, finding }
+  }
+
+  "added={counts.added} present={counts.present} ignored={counts.ignored}\n"
 }
 
 fn failure_for(refusal: Refusal) -> Failure {
@@ -225,7 +250,8 @@ fn main() -> u8 {
           and command is :check(_)
           and text != "")
       and (result == 2) == (run failed BadFile(_))
-      and (result == 1 or result == 3 or result == 4) == (run failed Refusal(_))
+      and (result == 1 or result == 3 or result == 4)
+        == (run failed Refusal(_) or run failed Conflict(_))
       and (result == 3) == (run failed Refusal(:no_room))
       and (result == 4) == (run failed Refusal(:room_is_quarantined))
       and result <= 7
@@ -235,6 +261,8 @@ fn main() -> u8 {
   output = run(options.state.path(), options.command) catch e {
     return match e {
       Refusal(refusal) => report(failure_for(refusal), "{refusal}")
+      Conflict(conflict) =>
+        report(:refused, "line {conflict.line_number}: {Refusal.conflict(conflict.finding)}")
       BadFile(problem) => report(:bad_subuid_file, "{problem}")
       Damaged(damaged) => report(:bad_state_file, "the state file is damaged: {damaged.reason}")
       HardLinked(_) => report(
@@ -278,9 +306,14 @@ fn changed(take pool: Pool, command: Command, now: Moment) -> Pool {
     :confirm(tenant, range, number) => pool.confirm(tenant, Release { range, number: number.value })
     :withdraw(tenant, range, number) =>
       _ = pool.withdraw(tenant, Release { range, number: number.value }, now)
-    :init(_, _) | :list | :check(_) | :export(_) => {}
+    :init(_, _) | :list | :import(_) | :check(_) | :export(_) => {}
   }
 
+  pool
+}
+
+fn imported(take pool: Pool, entries: [Entry], now: Moment) -> Pool {
+  _ = pool.import_entries(entries, now)
   pool
 }
 

@@ -5,6 +5,7 @@ import json
 import sim
 import tasks
 import server/scenarios { CommandResult, run_command }
+import ./helpers { as_lines }
 import ./model { Answer, Model, Request, Step }
 
 fn subids(arguments: Str) -> CommandResult { run_command("--state pool.json {arguments}") }
@@ -149,6 +150,41 @@ test "export prints the leases, lowest first, or one tenant's" with scenarios {
   })
 }
 
+test "a host's file is taken over, and its IDs aren't given out again" with scenarios {
+  pool = """
+    \{"bounds": "100000-999999", "waiting_seconds": 604800, "next_number": 1,
+      "blocks": [\{"range": "100000-165535", "status": "reserved"}]}
+    """
+  subuid = """
+    # made by useradd
+    root:1000:1
+    bob:296608:65536
+    alice:165536:65536
+
+    lxd:100000:65536
+    bob:296608:65536
+    """
+  scenarios.run(main, autostart: false, () => {
+    scenarios.write_file("pool.json", pool)
+    scenarios.write_file("subuid", subuid)
+    expect subids("import subuid") == printed("added=2 present=0 ignored=2\n")
+    expect subids("check subuid") == printed("")
+    expect subids("allocate web 65536") == printed("web:231072:65536\n")
+    expect subids("export") == printed("alice:165536:65536\nweb:231072:65536\nbob:296608:65536\n")
+    expect subids("check subuid") == differs(["missing web:231072:65536"])
+    expect subids("import subuid") == printed("added=0 present=2 ignored=2\n")
+    expect scenarios.read_file("subuid") == subuid
+  })
+}
+
+test "a conflict that's repeated is named by its first line" with scenarios {
+  with_pool(() => {
+    scenarios.write_file("subuid", "a:160:1\na:160:1\n\nb:170:5\nc:174:1\nb:170:5\n")
+    expect subids("import subuid")
+      == failed(1, "line 4: b:170:5 has the verdict clash, so nothing was imported")
+  })
+}
+
 // Writes a pool and a subuid file that have drifted apart in every way.
 fn write_drifted_files() {
   pool = """
@@ -179,8 +215,8 @@ fn write_drifted_files() {
   scenarios.write_file("subuid", "{subuid}\n")
 }
 
-fn differs(lines: [Str]) -> CommandResult {
-  CommandResult { exit_code: 7, stdout: lines.join("\n") + "\n" }
+fn differs(lines: [Text]) -> CommandResult {
+  CommandResult { exit_code: 7, stdout: as_lines(lines) }
 }
 
 test "check prints the conflicts and new entries, and then the missing leases" with scenarios {
@@ -198,6 +234,8 @@ test "check prints the conflicts and new entries, and then the missing leases" w
       "new r:1540:20",
       "missing mail:1400:100",
     ])
+    expect subids("import subuid")
+      == failed(1, "line 4: db:1200:100 has the verdict quarantined, so nothing was imported")
     expect subids("export ann") == failed(1, "that tenant holds no range")
     expect scenarios.read_file("pool.json") == before
   })
@@ -221,7 +259,7 @@ test "a lease whose name begins with # is always missing" with scenarios {
 }
 
 test "a subuid file that's malformed or can't be read exits with 2" with scenarios {
-  command = "check"
+  command = each("import", "check")
   with_pool(() => {
     before = scenarios.read_file("pool.json")
     scenarios.write_file("bad", "db:1200:100\n\nb:01600:10\nc:1700\n")
@@ -280,6 +318,14 @@ test "the command agrees with a record of every ID" (steps: Steps) with scenario
     for step in model.opening + steps {
       if step is :wait(hours) { scenarios.move_clock(hours * 1h) }
       for request in expected.begin(step) {
+        if request is :import(entries) {
+          scenarios.write_file("subuid", as_lines(entries.map(model.subuid_line)))
+          lines = expected.differences(entries)
+          expect subids("check subuid")
+            == if lines.is_empty() { printed("") } else { differs(lines) }
+          expect subids("export") == printed(as_lines(expected.leases().map(model.subuid_line)))
+        }
+
         expect subids(arguments_for(request)) == result_for(request, expected.answer(request))
       }
 
@@ -296,6 +342,7 @@ fn arguments_for(request: Request) -> Text {
     :release(name) => "release {name}"
     :confirm(name, range, number) => "confirm {name} {range.first}-{range.last} {number}"
     :withdraw(name, range, number) => "withdraw {name} {range.first}-{range.last} {number}"
+    :import(_) => "import subuid"
   }
 }
 
@@ -307,6 +354,13 @@ fn result_for(request: Request, answer: Answer) -> CommandResult {
       printed("{name}:{range.first}:{count}\n")
     }
     :numbered(range, number) => printed("{range.first}-{range.last} {number}\n")
+    :imported(counts) =>
+      printed("added={counts.added} present={counts.present} ignored={counts.ignored}\n")
+    :refused(:conflict(finding)) => {
+      :import(entries) = request else panic("only an import has a conflict")
+      at = entries.find(finding.entry) else panic("a conflict is one of the entries")
+      failed(1, "line {at + 1}: {Refusal.conflict(finding)}")
+    }
     :refused(:no_room) => failed(3, "{Refusal.no_room}")
     :refused(:room_is_quarantined) => failed(4, "{Refusal.room_is_quarantined}")
     :refused(refusal) => failed(1, "{refusal}")
@@ -328,6 +382,7 @@ test "a wrong command line exits with 2" with scenarios {
     "reserve 5-4",
     "reserve 0-4294967295",
     "confirm web",
+    "import",
     "check",
     "export a:b",
     "export ''",
@@ -384,6 +439,7 @@ test "an existing pool may give out ID 0" with scenarios {
 test "a missing or damaged state file stops every command" with scenarios {
   command = each(
     "list",
+    "import subuid",
     "check subuid",
     "export",
     "export web",
@@ -413,6 +469,7 @@ test "a state file with two hard links isn't changed until one is removed" with 
     "release db",
     "confirm web 130-159 1",
     "withdraw web 130-159 1",
+    "import subuid",
   )
   with_pool(() => {
     listed = subids("list")
@@ -480,6 +537,17 @@ test "what's reported after a crash survives a power loss" with scenarios {
   })
 }
 
+test "a conflict that's reported after a crash survives a power loss" with scenarios {
+  operation = each(1..=max_operations)
+  with_pool(() => {
+    kill_at(operation, "--state pool.json allocate mail 5")
+    reported = subids("import subuid")
+    scenarios.power_loss()
+    expect subids("import subuid")
+      == if reported.exit_code == 0 { printed("added=0 present=3 ignored=0\n") } else { reported }
+  })
+}
+
 test "a pool that a second init finds survives a power loss" with scenarios {
   operation = each(1..=max_operations)
   scenarios.run(main, autostart: false, () => {
@@ -502,6 +570,7 @@ test "a power loss never undoes the file that a command found or left" with scen
     ("pool.json", "release db"),
     ("pool.json", "confirm web 130-159 1"),
     ("pool.json", "withdraw web 130-159 1"),
+    ("pool.json", "import subuid"),
   )
 
   // Depending on where the kill came, the repeat is a change, a refusal or a save of the same
@@ -552,6 +621,7 @@ table Use        | arguments: Str {
   reserve        | "--state pool.json reserve 165-169"
   confirm        | "--state pool.json confirm web 130-159 1"
   withdraw       | "--state pool.json withdraw web 130-159 1"
+  import         | "--state pool.json import subuid"
   init           | "--state new.json init 1-9 --wait 1h"
   init_other     | "--state new.json init 10-19 --wait 1h"
   list           | "--state pool.json list"
@@ -564,7 +634,7 @@ test "two commands at once act as if one ran after the other" with scenarios {
 }
 
 test "a crash or a failing disk leaves the old state or the new one" with scenarios {
-  command = each(Use.allocate, Use.reserve, Use.confirm, Use.withdraw, Use.init)
+  command = each(Use.allocate, Use.reserve, Use.confirm, Use.withdraw, Use.import, Use.init)
   with_pool(() => scenarios.check_all_or_nothing(command.arguments))
 }
 

@@ -1,10 +1,12 @@
 // A slow model of the spec, which keeps a separate record for every ID. A Pool and its listing are
 // compared with it here, and the command in main.tests.
 
-import ./helpers { span }
+import ./helpers { as_lines, span }
 import ./ids { Range }
 import ./listing
-import ./pools { Block, Entry, Finding, Pool, Quarantine, Refusal, ReleaseNumber, Verdict }
+import ./pools {
+  Block, Entry, Finding, Imported, Pool, Quarantine, Refusal, ReleaseNumber, Verdict,
+}
 
 // The pool is 2-13, so that reservations can reach outside it on both sides.
 const pool_first = 2
@@ -30,6 +32,7 @@ pub type Step =
   | release(Name)
   | confirm(Name, SmallId, SmallNumber)
   | withdraw(Name, SmallId, SmallNumber)
+  | import(List<Line>)
   | wait(Hours)
 
 pub type Request =
@@ -38,8 +41,14 @@ pub type Request =
   | release(Name)
   | confirm(Name, Range, ReleaseNumber)
   | withdraw(Name, Range, ReleaseNumber)
+  | import(List<Entry>)
 
-pub type Answer = done | range(Range) | numbered(Range, ReleaseNumber) | refused(Refusal)
+pub type Answer =
+  | done
+  | range(Range)
+  | numbered(Range, ReleaseNumber)
+  | imported(Imported)
+  | refused(Refusal)
 
 // `lease` is the whole range that the ID was handed out in.
 data Release { name: Name, lease: Range, at: Moment, is_confirmed: Bool, number: ReleaseNumber }
@@ -90,6 +99,12 @@ pub fn Model.begin(edit self, step: Step) -> List<Request> {
       @guesses(name, id, number).map(((a, b, c)) => Request.confirm(a, b, c))
     :withdraw(name, id, number) =>
       @guesses(name, id, number).map(((a, b, c)) => Request.withdraw(a, b, c))
+    :import(lines) => {
+      // Random lines nearly always conflict, so they're tried again without the ones that do.
+      entries = lines.map(entry_for)
+      conflicts = @verdicts(entries).filter(is_conflict).map(finding => finding.entry)
+      [:import(entries), :import(entries.filter(entry => not conflicts.has(entry)))]
+    }
     :wait(hours) => {
       @now += hours * 1h
       []
@@ -116,6 +131,7 @@ pub fn Model.answer(edit self, request: Request) -> Answer {
   match request {
     :reserve(range) => @reserve(range)
     :allocate(name, count) => @allocate(name, count)
+    :import(entries) => @import_entries(entries)
     :release(name) => {
       lease = @held_by(name) else return :refused(:holds_nothing)
       @numbers_given += 1
@@ -167,6 +183,53 @@ fn Model.allocate(edit self, name: Name, count: Int) -> Answer {
   @forget_ended_quarantines()
   @mark(run, :held(name))
   :range(run)
+}
+
+fn Model.import_entries(edit self, entries: [Entry]) -> Answer {
+  findings = @verdicts(entries)
+  if findings.first_where(is_conflict) is some(first) { return :refused(:conflict(first)) }
+
+  var counts = Imported { added: 0, present: 0, ignored: 0 }
+  for finding in findings {
+    if finding.verdict is :present { counts.present += 1 }
+    if finding.verdict is :ignored { counts.ignored += 1 }
+    if finding.verdict is :new {
+      counts.added += 1
+      @forget_ended_quarantines()
+      @mark(finding.entry.range, :held(name_of(finding.entry)))
+    }
+  }
+
+  :imported(counts)
+}
+
+fn is_conflict(finding: Finding) -> Bool {
+  finding.verdict is :quarantined | :leased | :partial | :second | :clash
+}
+
+// Returns the lines that `check` prints.
+pub fn Model.differences(self, entries: [Entry]) -> List<Text> {
+  findings = @verdicts(entries)
+  var lines = findings
+    .filter(finding => is_conflict(finding) or finding.verdict is :new)
+    .map(finding => "{finding.verdict.name} {subuid_line(finding.entry)}")
+  for entry in @leases() {
+    if not findings.has(Finding { entry, verdict: :present }) {
+      lines.push("missing {subuid_line(entry)}")
+    }
+  }
+
+  lines
+}
+
+pub fn Model.leases(self) -> List<Entry> {
+  Name.all
+    .filter_map(name => Entry { tenant: name.name, range: try @held_by(name) })
+    .sorted_by(entry => entry.range.first)
+}
+
+pub fn subuid_line(entry: Entry) -> Text {
+  "{entry.tenant}:{entry.range.first}:{ids_in(entry.range).size}"
 }
 
 pub fn Model.verdicts(self, entries: [Entry]) -> List<Finding> {
@@ -266,6 +329,7 @@ fn ask(edit pool: Pool, request: Request, now: Moment) -> Answer {
     match request {
       :reserve(range) => pool.reserve(range, now)
       :allocate(name, count) => return :range(pool.allocate(name.name, count, now))
+      :import(entries) => return :imported(pool.import_entries(entries, now))
       :release(name) => return numbered(pool.release(name.name, now))
       :confirm(name, range, number) => pool.confirm(name.name, pools.Release { range, number })
       :withdraw(name, range, number) =>
@@ -312,5 +376,7 @@ test "a pool agrees with a record of every ID" (
     for name in Name.all { expect pool.range_of(name.name) == model.held_by(name) }
     expect listing.text(pool, model.now) == model.listing()
     expect pool.verdicts(entries, model.now) == model.verdicts(entries)
+    expect listing.differences(pool, entries, model.now) == as_lines(model.differences(entries))
+    expect pool.leases() == model.leases()
   }
 }
