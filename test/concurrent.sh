@@ -49,3 +49,14 @@ wait
 seq 31 60 > expected
 cut -d' ' -f2 withdrawn | sort -n | diff expected -
 test "$("$PROGRAM" --state pool.json list | grep -c ' quarantined .* unconfirmed ')" = 30
+
+# Ten imports compete for one range, and each wants one of its own too. Just one gets both.
+"$PROGRAM" --state imports.json init 1000-1299 --wait 1h
+for n in $(seq 10); do
+  printf 'own%d:%d:10\nshared%d:1000:10\n' "$n" $((1000 + n * 10)) "$n" > "subuid$n"
+  { "$PROGRAM" --state imports.json import "subuid$n" >> counts 2>> errors && echo "$n" >> won; } &
+done
+wait
+
+echo 'added=2 present=0 ignored=0' | diff - counts
+"$PROGRAM" --state imports.json check "subuid$(cat won)"

@@ -1,0 +1,89 @@
+#!/bin/sh
+# Runs import, check and export with subuid files of 65,000 entries, on an empty pool and full ones.
+set -eu
+
+# Each command needs a few tenths of a second, unless its work grows faster than its input. This
+# limits CPU time, so a busy machine passes too.
+ulimit -t 3
+
+# Runs a command, leaves what it printed in `out`, and stops unless it exits with this code.
+expect_exit() {
+  expected_code=$1
+  shift
+  code=0
+  "$PROGRAM" --state pool.json "$@" > out 2> errors || code=$?
+  [ $code = "$expected_code" ] || { echo "$1 exited with $code: $(cat errors)"; exit 1; }
+}
+
+expect_import() {
+  expect_exit 0 import "$1"
+  echo "$2" | diff - out
+}
+
+# Every entry of the file is a conflict, with this verdict.
+expect_conflicts() {
+  expect_exit 7 check "$1"
+  sed "s/^/$2 /" "$1" > expected
+  sed '/^missing /d' out | cmp expected -
+  expect_exit 1 import "$1"
+  grep -q "line 1: .* $2," errors
+}
+
+new_pool() {
+  rm -f pool.json
+  expect_exit 0 init 1-4294967294 --wait 7d "$@"
+}
+
+# Prints 65,000 entries, whose name, first ID and count are these expressions in n.
+entries() {
+  seq 65000 | awk "{ n = \$1; printf \"%s:%.0f:%.0f\\n\", $1, $2, $3 }"
+}
+
+entries '"t" n' 'n * 65536' 65536 > rising
+tac rising > falling
+awk '{ print NR * 40503 % 65537, $0 }' rising | sort -n | cut -d' ' -f2 > mixed
+
+for file in rising falling mixed; do
+  new_pool
+  expect_exit 7 check $file
+  sed 's/^/new /' $file | cmp - out
+  expect_import $file 'added=65000 present=0 ignored=0'
+  expect_import $file 'added=0 present=65000 ignored=0'
+  expect_exit 0 check $file
+  expect_exit 0 export
+  cmp rising out
+done
+
+# The pool is full of leases now.
+expect_exit 7 check /dev/null
+sed 's/^/missing /' rising | cmp - out
+sed 's/^t/other/' mixed > renamed
+expect_conflicts renamed leased
+entries '"t" n' n 1 > low
+expect_conflicts low second
+
+# And now of quarantines.
+quarantine='"quarantined":{"tenant":\1,"released_at":"2020-01-01T00:00:00Z","is_confirmed":false}'
+sed -i "s/\"leased\": *\(\"[^\"]*\"\)/$quarantine/" pool.json
+expect_conflicts mixed quarantined
+
+# Entries go between the leases that are there.
+new_pool
+awk 'NR % 2' rising > half
+expect_import half 'added=32500 present=0 ignored=0'
+expect_import mixed 'added=32500 present=32500 ignored=0'
+
+# Every entry clashes with every other, by its name or by its IDs.
+new_pool
+entries '"t"' 'n * 65536' 65536 > one_name
+expect_conflicts one_name clash
+entries '"t" n' '65001 - n' '2 * n' > nested
+expect_conflicts nested clash
+
+# Each entry spans up to 40,000 reservations, which touch or don't.
+entries '"t" n' 1 '1 + n % 40000' > wide
+new_pool $(seq 40000 | sed 's/.*/--reserve=&-&/')
+expect_import wide 'added=0 present=0 ignored=65000'
+entries '"t" n' 1 '1 + n' > wider
+new_pool $(seq 2 2 80000 | sed 's/.*/--reserve=&-&/')
+expect_conflicts wider partial
