@@ -6,7 +6,7 @@
 part entries
 
 import ./gaps
-import ./ids { Count, Range }
+import ./ids { Count, Id, Range }
 
 // A name has to stay one field of one line, in a listing or in /etc/subuid.
 pub type Tenant = Text where is_valid_name(it), "must be a name with no spaces or colons"
