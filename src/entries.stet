@@ -108,6 +108,17 @@ pub fn Pool.import_entries(edit self, entries: [Entry], now: Moment) -> Imported
     }
   }
 
+  // It gives out only free IDs, and leaves none of the file's to be given out later.
+  claim every block in @blocks {
+    (old @blocks).has(block) or is_free(old self, block.range, now)
+  }
+
+  claim if succeeds {
+    every entry in entries {
+      is_leased(self, entry) or is_all_off_limits(self, entry.range)
+    }
+  }
+
   claim every block in old @blocks {
     @blocks.has(block) or is_reusable(block, @waiting_period, now)
   }
@@ -308,6 +319,7 @@ spec fn lone_verdict_for(pool: Pool, entry: Entry, now: Moment) -> Verdict {
 
   claim result is not :clash
   claim (result is :present) == is_leased(pool, entry)
+  claim if result is :ignored { is_all_off_limits(pool, entry.range) }
   claim if result is :new {
     is_free(pool, entry.range, now) and not holds_any(pool, entry.tenant)
   }

@@ -80,6 +80,10 @@ pub fn exported(pool: Pool, only: Tenant?) -> Text fails Refusal {
 
 // Returns a line for each entry that's a conflict or new, and then for each lease that has none.
 pub fn differences(pool: Pool, entries: [Entry], now: Moment) -> Text {
+  claim (result == "")
+    == (pool.missing_from(entries).is_empty()
+      and every finding in pool.verdicts(entries, now) { finding.verdict is :present | :ignored })
+
   found = pool.verdicts(entries, now).filter(finding => finding.verdict is not :present | :ignored)
   lines = found.map(finding => "{finding.verdict} {finding.entry}\n")
     + pool.missing_from(entries).map(lease => "missing {lease}\n")

@@ -134,6 +134,8 @@ fn run(path: Path, command: Command) -> Text {
         and last Clock.now returned now
         and result == listing.text(loaded, now)
       :import(_) => io.update returned _
+        and last Pool.import_entries returned counts
+        and result == "added={counts.added} present={counts.present} ignored={counts.ignored}\n"
       :check(file) => last subuid_file.read(file.path()) returned lines
         and last state_file.load returned loaded
         and last Clock.now returned now
@@ -156,6 +158,21 @@ fn run(path: Path, command: Command) -> Text {
           and fails Refusal(refusal)
       }
   }
+
+  claim if fails Conflict(conflict) {
+    io.update never returned _
+      and io.save_new never called
+      and last state_file.decode returned loaded
+      and last Clock.now returned now
+      and last subuid_file.read returned lines
+      and import_refusal(loaded, subuid_file.entries(lines), now) == :conflict(conflict.finding)
+      and lines.has(subuid_file.Line {
+        number: conflict.line_number,
+        entry: conflict.finding.entry,
+      })
+  }
+
+  claim if fails BadFile(_) { io.update never called and io.save_new never called }
 
   match command {
     :init(bounds, init) => {
@@ -319,5 +336,10 @@ fn imported(take pool: Pool, entries: [Entry], now: Moment) -> Pool {
 
 fn refusal_of(pool: Pool, command: Command, now: Moment) -> Refusal? {
   _ = changed(pool, command, now) catch refusal { return refusal }
+  none
+}
+
+fn import_refusal(pool: Pool, entries: [Entry], now: Moment) -> Refusal? {
+  _ = imported(pool, entries, now) catch refusal { return refusal }
   none
 }

@@ -3,7 +3,8 @@
 // proved.
 
 import ./ids { Count, Id, Range }
-import ./pools { Block, Pool, Quarantine, Release, Tenant }
+import ./listing
+import ./pools { Block, Entry, Pool, Quarantine, Release, Tenant }
 
 pub type Action =
   | reserve(Range)
@@ -11,6 +12,7 @@ pub type Action =
   | release(Tenant)
   | confirm(Tenant, Release)
   | withdraw(Tenant, Release)
+  | import(List<Entry>)
 
 pub data Request { action: Action, at: Moment }
 
@@ -86,10 +88,16 @@ pub fn old_confirmation_never_counts(
   claim result
 
   earlier = pool.release(first.0, first.1) catch _ { return true }
-  for request in between { _ = gives_out(edit pool, request, id) }
+  for request in between {
+    invariant earlier.number < pool.next_number
+
+    _ = gives_out(edit pool, request, id)
+  }
+
   later = pool.release(second.0, second.1) catch _ { return true }
 
   pool.confirm(first.0, earlier) catch _ {}
+  prove pool.blocks.has(released(second.0, later, second.1, is_confirmed: false))
   not (gives_out(edit pool, next, id) and later.range.has(id))
 }
 
@@ -146,6 +154,42 @@ pub fn number_is_never_given_twice(take pool: Pool, first: Request, later: [Requ
   true
 }
 
+// After an import, nobody is given an ID of any entry, until the tenant that holds it is released.
+// From then on, it's a released ID like any other above.
+pub fn imported_id_is_never_given(
+  take pool: Pool,
+  entries: [Entry],
+  now: Moment,
+  entry: Entry,
+  later: [Request],
+  id: Id,
+) -> Bool {
+  require entries.has(entry) and entry.range.has(id)
+
+  claim result
+
+  _ = pool.import_entries(entries, now) catch _ { return true }
+  is_held = pool.range_of(entry.tenant) == entry.range
+  for request in later {
+    invariant if is_held { pools.is_leased(pool, entry) } else { pools.is_off_limits(pool, id) }
+
+    if is_held and request.action == :release(entry.tenant) { break }
+    if gives_out(edit pool, request, id) { return false }
+  }
+
+  true
+}
+
+// `check` prints nothing exactly if every lease is in the file, and an import would add nothing.
+pub fn check_agrees_with_import(take pool: Pool, entries: [Entry], now: Moment) -> Bool {
+  claim result
+
+  is_silent = listing.differences(pool, entries, now) == ""
+  has_every_lease = pool.leases().all(lease => entries.has(lease))
+  counts = pool.import_entries(entries, now) catch _ { return not is_silent }
+  is_silent == (has_every_lease and counts.added == 0)
+}
+
 // Only a confirmation with the quarantine's latest number lets its IDs go.
 fn is_kept_until_confirmed(
   take pool: Pool,
@@ -166,7 +210,7 @@ fn is_kept_until_confirmed(
 
     if request.action == :confirm(tenant, latest) { break }
     match make(edit pool, request) {
-      :leased(range) => if range.has(id) and release.range.has(id) { return false }
+      :leased(ranges) => if includes(ranges, id) and release.range.has(id) { return false }
       :numbered(next) => if request.action == :withdraw(tenant, latest) { latest = next }
       :nothing => {}
     }
@@ -195,7 +239,7 @@ fn is_kept_while_waiting(
       or pool.blocks.has(released(tenant, latest, released_at, is_confirmed: true))
 
     match make(edit pool, request) {
-      :leased(range) => if range.has(id) and release.range.has(id) { return false }
+      :leased(ranges) => if includes(ranges, id) and release.range.has(id) { return false }
       :numbered(next) => if request.action == :withdraw(tenant, latest) { latest = next }
       :nothing => {}
     }
@@ -211,20 +255,45 @@ spec fn released(tenant: Tenant, release: Release, at: Moment, is_confirmed: Boo
 
 // Makes a request, and returns true if it gave this ID to a tenant.
 fn gives_out(edit pool: Pool, request: Request, id: Id) -> Bool {
-  make(edit pool, request) is :leased(range) and range.has(id)
+  claim if result {
+    pools.is_free(old pool, Range { first: id, last: id }, request.at)
+  }
+
+  make(edit pool, request) is :leased(ranges) and includes(ranges, id)
 }
 
-type Given = leased(Range) | numbered(Release) | nothing
+fn includes(ranges: [Range], id: Id) -> Bool { ranges.any(range => range.has(id)) }
+
+type Given = leased(List<Range>) | numbered(Release) | nothing
 
 // Makes a request, which may be refused, and returns what the pool gave out.
 fn make(edit pool: Pool, request: Request) -> Given {
+  claim if result is :leased(ranges) {
+    every range in ranges { pools.is_free(old pool, range, request.at) }
+  }
+
+  claim every block in old pool.blocks {
+    match block.status {
+      :reserved => pool.blocks.has(block)
+      :leased(tenant) => pool.blocks.has(block) or request.action == :release(tenant)
+      :quarantined(_) => true
+    }
+  }
+
+  claim pool.bounds == old pool.bounds
+
   {
     match request.action {
-      :allocate(tenant, count) => return :leased(pool.allocate(tenant, count, request.at))
+      :allocate(tenant, count) => return :leased([pool.allocate(tenant, count, request.at)])
       :reserve(range) => pool.reserve(range, request.at)
       :release(tenant) => return :numbered(pool.release(tenant, request.at))
       :confirm(tenant, release) => pool.confirm(tenant, release)
       :withdraw(tenant, release) => return :numbered(pool.withdraw(tenant, release, request.at))
+      :import(entries) => {
+        held = pool.leases()
+        _ = pool.import_entries(entries, request.at)
+        return :leased(pool.missing_from(held).map(lease => lease.range))
+      }
     }
   } catch _ {}
 

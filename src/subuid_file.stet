@@ -20,6 +20,11 @@ pub BadFile is Shown {
 
 // Returns the lines that are entries, or fails at the first one that's malformed.
 pub fn read(path: Path) -> List<Line> fails BadFile {
+  claim never uses files except [files.read]
+  claim if succeeds {
+    last io.read(path) returned contents and result == parse(contents)
+  }
+
   contents = io.read(path) catch error { fail :unreadable(error) }
   parse(contents)
 }
@@ -27,8 +32,16 @@ pub fn read(path: Path) -> List<Line> fails BadFile {
 pub fn entries(lines: [Line]) -> List<Entry> { lines.map(line => line.entry) }
 
 fn parse(contents: [u8]) -> List<Line> fails BadFile {
+  spec texts = contents.split('\n').list()
+
+  // No line is dropped or made up.
+  claim if succeeds { has_entries_of(result, texts) }
+
   var lines = List<Line>()
-  for at, text in contents.split('\n').list() {
+  all = contents.split('\n').list()
+  for at, text in all {
+    invariant has_entries_of(lines, all[..at])
+
     if text.is_empty() or text.starts_with("#") { continue }
     entry = parse_entry(text) else fail :malformed(at + 1)
     lines.push(Line { number: at + 1, entry })
@@ -51,3 +64,16 @@ fn parse_number(digits: [u8]) -> Int? {
   if digits.size > 1 and digits[0] == '0' { return none }
   digits.parse_digits(10)
 }
+
+spec fn has_entries_of(lines: [Line], texts: [[u8]]) -> Bool {
+  (every line in lines {
+    1 <= line.number <= texts.size
+      and not is_skipped(texts[line.number - 1])
+      and parse_entry(texts[line.number - 1]) == line.entry
+  })
+    and every at in 0..texts.size {
+      is_skipped(texts[at]) or any line in lines { line.number == at + 1 }
+    }
+}
+
+spec fn is_skipped(text: [u8]) -> Bool { text.size == 0 or text[0] == '#' }
