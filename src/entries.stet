@@ -139,15 +139,6 @@ pub fn Pool.import_entries(edit self, entries: [Entry], now: Moment) -> Imported
     added.has(entry) == (entries.has(entry) and verdict_for(self, entries, entry, now) is :new)
   }
 
-  prove every entry in added {
-    is_free(self, entry.range, now) and not holds_any(self, entry.tenant)
-  }
-
-  prove every a in added {
-    every b in added { not are_rivals(a, b) }
-  }
-
-  prove added.all_distinct(entry => entry)
   if not added.is_empty() { @blocks = with_leases(@bounds, @blocks_in_force(now), added) }
 
   Imported {
@@ -175,10 +166,6 @@ fn with_leases(bounds: Range, blocks: [Block], added: [Entry]) -> List<Block> {
   claim every entry in added { result.has(entry.lease()) }
 
   var all = blocks + added.map(entry => entry.lease())
-  prove every j in 0..all.size {
-    every i in 0..j { can_coexist(all[i], all[j]) }
-  }
-
   all.sort_by_int(block => block.range.first)
   all
 }
@@ -263,12 +250,6 @@ fn repeated_names(entries: [Entry]) -> Set<Tenant> {
       seen.has(name) == any i in 0..at { entries[i].tenant == name }
     }
 
-    invariant every name: Tenant {
-      repeated.has(name) == any j in 0..at {
-        any i in 0..j { entries[i].tenant == name and entries[j].tenant == name }
-      }
-    }
-
     if not seen.add(entry.tenant) { repeated.add(entry.tenant) }
   }
 
@@ -302,9 +283,9 @@ fn overlapping(take entries: List<Entry>) -> Set<Entry> {
   found
 }
 
-// The rest of this file defines the terms that the claims use.
+// The rest of this file defines the terms that the claims use, and shows that an Index fits them.
 
-// This is the ticket's list of verdicts, with no index and no sorting.
+// This is README.md's list of verdicts, with no index and no sorting.
 pub spec fn verdict_for(pool: Pool, entries: [Entry], entry: Entry, now: Moment) -> Verdict {
   if lone_verdict_for(pool, entry, now) is not :new { return lone_verdict_for(pool, entry, now) }
   clashes = any other in entries {

@@ -245,7 +245,7 @@ pub fn Model.verdicts(self, entries: [Entry]) -> List<Finding> {
   })
 }
 
-// These are the ticket's verdicts 1 to 6.
+// These are the verdicts that don't depend on the other entries.
 fn Model.early_verdict(self, entry: Entry) -> Verdict? {
   (held, wanted) = (@held_by(name_of(entry)), ids_in(entry.range))
   if held == entry.range { return :present }

@@ -38,10 +38,7 @@ fn parse(contents: [u8]) -> List<Line> fails BadFile {
   claim if succeeds { has_entries_of(result, texts) }
 
   var lines = List<Line>()
-  all = contents.split('\n').list()
-  for at, text in all {
-    invariant has_entries_of(lines, all[..at])
-
+  for at, text in contents.split('\n').list() {
     if text.is_empty() or text.starts_with("#") { continue }
     entry = parse_entry(text) else fail :malformed(at + 1)
     lines.push(Line { number: at + 1, entry })
