@@ -87,7 +87,10 @@ pub data Imported { added: Size, present: Size, ignored: Size }
 pub fn Pool.import_entries(edit self, entries: [Entry], now: Moment) -> Imported fails Refusal {
   spec verdict_of = (old self).verdicts(entries, now)
 
-  claim fails == any entry in entries { verdict_for(old self, entries, entry, now).is_conflict }
+  claim fails == any entry in entries {
+    verdict_for(old self, entries, entry, now) is not :present | :ignored | :new
+  }
+
   claim if fails { identical(self, old self) }
   claim if verdict_of.first_where(finding => finding.verdict.is_conflict) is some(first) {
     fails :conflict(first)

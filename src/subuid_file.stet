@@ -29,7 +29,11 @@ pub fn read(path: Path) -> List<Line> fails BadFile {
   parse(contents)
 }
 
-pub fn entries(lines: [Line]) -> List<Entry> { lines.map(line => line.entry) }
+pub fn entries(lines: [Line]) -> List<Entry> {
+  claim result.size == lines.size and every at, line in lines { result[at] == line.entry }
+
+  lines.map(line => line.entry)
+}
 
 fn parse(contents: [u8]) -> List<Line> fails BadFile {
   spec texts = contents.split('\n').list()
