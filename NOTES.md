@@ -32,10 +32,7 @@
 - The waiting period runs from the release, and time spent waiting for the state file doesn't count. The host's clock is trusted. Setting it back makes the wait longer, and setting it forward makes it shorter, as does correcting a clock that was behind at the release.
 - A pool isn't tied to one file. A copy of the state file is a second pool, which gives out the same IDs and release numbers.
 - "Quarantined space would make it fit" means that one unbroken gap would be large enough if every quarantine ended, confirmed or not.
-- In a subuid file, empty lines and lines that begin with `#` are skipped, and so is an entry that repeats an earlier one exactly. Any other line is `NAME:FIRST:COUNT`, with a tenant's name, decimal numbers with no leading zeros, a COUNT of at least 1 and a last ID of at most 4294967294.
-- Only a line feed ends a line, and the last one is optional. So an entry that ends in CR LF is malformed, as is a line of spaces. An entry has to be UTF-8, and a comment doesn't.
+- In a subuid file, only a line feed ends a line, and the last one is optional. So an entry that ends in CR LF is malformed, as is a line of spaces. An entry has to be UTF-8, and a comment doesn't.
 - A subuid file that can't be read or has a malformed line is exit 2, whatever is wrong with the state file. The message names the first such line, counting all lines from 1.
-- An entry gets the first verdict that fits: `present`, `ignored`, `quarantined`, `leased`, `partial`, `second`, `clash` or `new`. All but `present`, `ignored` and `new` are conflicts, and one conflict refuses the whole import.
-- An import makes an ordinary lease of each `new` entry, keeps the leases that the file doesn't mention, and takes no release number.
 - Rule 11 is about the pool, and not its file. `check` can exit with 0 on a state file that's hard-linked or read-only, where `import` exits with 5. If `check` finds differences and its output is lost, it exits with 6.
 - A file of 65,000 entries takes about a second at most, in any order and on any pool of that size.

@@ -29,7 +29,7 @@ $ subids -s pool.json allocate mail 100000
 mail:166536:100000
 ```
 
-A range is written FIRST-LAST, and includes both ends. A real pool would wait longer, as in `--wait 7d`. `init` refuses a pool that includes ID 0, which is root's, unless one of its reservations does too. `reserve FIRST-LAST` adds a reservation later. `allocate` takes the lowest gap that fits, and prints a line in the form of /etc/subuid. The command never reads or edits that file, and doesn't look for leftover files.
+A range is written FIRST-LAST, and includes both ends. A real pool would wait longer, as in `--wait 7d`. `init` refuses a pool that includes ID 0, which is root's, unless one of its reservations does too. `reserve FIRST-LAST` adds a reservation later. `allocate` takes the lowest gap that fits, and prints a line in the form of /etc/subuid. The command never edits that file, reads it only for `import` and `check` (see below), and doesn't look for leftover files.
 
 Each release takes the pool's next **release number**: 1, 2, 3 and so on, across all tenants. `release` prints it after the range, `list` shows it, and `confirm TENANT RANGE NUMBER` has to name it. So a `confirm` that's queued or retried can't count for a later release. In a state file from before releases were numbered, each quarantine has number 0, and the next number is 1. Once it has been saved again, an older `subids` refuses it.
 
@@ -38,18 +38,90 @@ If you find leftover files after you've confirmed, `withdraw TENANT RANGE NUMBER
 | Exit code | Meaning |
 |-|-|
 | 0 | It's done, and saved. |
-| 1 | It was refused, as when a tenant already holds a range. |
-| 2 | The command line is wrong, or `init` would have left ID 0 free. |
+| 1 | It was refused, as when a tenant already holds a range, or an import has a conflict. |
+| 2 | The command line is wrong, `init` would have left ID 0 free, or the subuid file is malformed or can't be read. |
 | 3 | No gap is large enough, and quarantined space wouldn't make it fit. |
 | 4 | No gap is large enough, but quarantined space would make it fit. |
 | 5 | The state file is missing, damaged, hard-linked or can't be written or synced, or `init` found one there. |
 | 6 | It's done and saved, but the output was lost. |
+| 7 | `check` printed differences. |
 
-Codes 1 to 4 mean that nothing changed. After a crash or a failing disk, `list` shows whether the change was made. Commands that change the same file take turns. With all 32-bit IDs leased in ranges of 65,536, the file has 7 MB and a command takes under a tenth of a second.
+Codes 1 to 4 and 7 mean that nothing changed. After a crash or a failing disk, `list` shows whether the change was made. Commands that change the same file take turns. With all 32-bit IDs leased in ranges of 65,536, the file has 7 MB and a command takes under a tenth of a second.
 
 The host's clock is trusted. If it's behind at a release, the wait is shortened by that much once it's corrected, and may be over at once. If it's ahead while anything is allocated or reserved, a confirmed range can leave quarantine early, and for good. A confirmation is needed whatever the clock says.
 
 A pool isn't tied to one file, so it's up to you to keep it in one. Symbolic links to it are fine. A file with a second hard link can be listed but not changed, since a save would leave the old pool under the other name, and both would give out the same IDs. Remove the other link to go on (`find DIR -samefile FILE` finds it). A copy of the file can't be noticed, and nor can a link that's made while a change is being saved, so never use a copy or an old backup, which would give out the same IDs and release numbers again.
+
+## Taking over a host
+
+A host already has ranges in /etc/subuid, which a new pool would give out again. `import FILE` makes them leases, `check FILE` shows where the file and the pool differ, and `export` prints the leases as lines for that file. None of them writes to FILE.
+
+Start with `check`, before you allocate anything. Here bob has two ranges, and lxd and root share one.
+
+```console
+$ cat /etc/subuid
+alice:100000:65536
+bob:165536:65536
+bob:231072:65536
+lxd:296608:65536
+root:296608:65536
+$ subids -s host.json init 100000-999999 --wait 7d
+$ subids -s host.json check /etc/subuid
+new alice:100000:65536
+clash bob:165536:65536
+clash bob:231072:65536
+clash lxd:296608:65536
+clash root:296608:65536
+$ subids -s host.json import /etc/subuid
+subids: line 2: bob:165536:65536 has the verdict clash, so nothing was imported
+```
+
+A tenant holds one range, and an ID has one tenant. To get past a name with two ranges, or two names that share one, **reserve those IDs first**: all but one of that name's ranges, or the whole of both entries that share IDs. Those entries are then `ignored`, and nobody is given their IDs. A reservation is for good, so reserve no more than you need to.
+
+```console
+$ subids -s host.json reserve 231072-296607
+$ subids -s host.json reserve 296608-362143
+$ subids -s host.json import /etc/subuid
+added=2 present=0 ignored=3
+$ subids -s host.json check /etc/subuid
+```
+
+From then on, those are ordinary leases. Keep the file in step yourself, and `check` says when it isn't.
+
+```console
+$ subids -s host.json allocate web 65536
+web:362144:65536
+$ subids -s host.json release alice
+100000-165535 1
+$ subids -s host.json check /etc/subuid
+quarantined alice:100000:65536
+missing web:362144:65536
+$ sed -i '/^alice:/d' /etc/subuid
+$ subids -s host.json export web >> /etc/subuid
+$ subids -s host.json check /etc/subuid
+$ subids -s host.json export
+bob:165536:65536
+web:362144:65536
+```
+
+**Don't replace the host's file with what `export` prints.** It leaves out the ignored entries, so here lxd and root would lose their range, and bob his second. And before you append to the file, see that it ends with a newline.
+
+Remove a released tenant's line before you confirm. Once the quarantine has ended, that line is `new`, and an import would lease it again.
+
+In the file, empty lines and lines that begin with `#` are skipped, and so is an entry that repeats an earlier one exactly. (So a tenant whose name begins with `#` is always `missing`.) Every other line is `NAME:FIRST:COUNT`. The name is a tenant's, and the numbers are decimal with no leading zeros, which other tools would read as octal. COUNT is at least 1, and the last ID is at most 4294967294. Each entry gets the first verdict that fits:
+
+| Verdict | Meaning | Conflict |
+|-|-|-|
+| `present` | That tenant's lease is exactly this range. | |
+| `ignored` | Each of its IDs is reserved or outside the pool. | |
+| `quarantined` | It overlaps an unfinished quarantine, even that tenant's own. | yes |
+| `leased` | It overlaps a lease. | yes |
+| `partial` | Some of its IDs are reserved or outside the pool. | yes |
+| `second` | That tenant holds another range. | yes |
+| `clash` | It shares its name or an ID with another entry that has none of the verdicts above. | yes |
+| `new` | Anything else. | |
+
+`import` leases each `new` entry, or nothing if there's any conflict. It keeps the leases that the file doesn't mention, and takes no release number. `check` prints each conflict and `new` entry in the file's order, and then each `missing` lease, lowest first. It exits with 7 if it printed anything. `export TENANT` exits with 1 if that tenant holds no range. With 65,000 entries, each takes about a tenth of a second or less.
 
 ## The library
 
@@ -75,20 +147,26 @@ test "a released range is reused after its quarantine" {
 
 `pool.withdraw(tenant, release, now)` returns the `Release` to confirm in place of the old one. A call that's refused fails with a `Refusal`. `reserve` and `allocate` take time in proportion to the number of ranges in the pool, so pass a long list of reservations to `Pool.new`. `range_of`, `blocks_in_force` and `free_ranges` read a pool. To store one, save its four fields, with each quarantine's `number`, and pass them to `Pool.restore`. For a pool that was stored before releases were numbered, pass 1 as `next_number`. Check a name or a number from outside with `Tenant.of`, `Count.of` or `ReleaseNumber.of`, since passing a bad one panics.
 
-subids.stet lists the library's types, and src/pools.stet is the allocator. The state file, in src/state_file.stet, belongs to the command and isn't part of the package.
+An `Entry { tenant, range }` is one line of a subuid file, and prints as one. `pool.verdicts(entries, now)` returns a `Finding { entry, verdict }` for each, skipping exact repeats. `pool.import_entries(entries, now)` returns the counts as an `Imported`, or fails with `:conflict(finding)` for the first conflict. `pool.leases()` returns the leases as entries, and `pool.missing_from(entries)` those that aren't among the given ones.
+
+subids.stet lists the library's types, src/pools.stet is the allocator, and src/entries.stet judges and imports entries. Reading and writing files, in src/state_file.stet and src/subuid_file.stet, belongs to the command and isn't part of the package.
 
 ## What's proved
 
 Of the library, for every pool, every series of requests and whatever times are passed in:
 
 - A leased or quarantined range is inside the pool, and overlaps no reservation and no other such range.
-- A tenant gets exactly as many IDs as it asked for, in the lowest range that fits, and keeps them until it's released. A reserved ID is never given out.
+- `allocate` gives a tenant exactly as many IDs as it asked for, in the lowest range that fits. A tenant keeps its IDs until it's released. A reserved ID is never given out.
 - A released ID isn't given out or reserved until that release has been confirmed and the whole waiting period has passed, going by those times.
 - A confirmation is accepted exactly if its tenant, range and number are all those of one quarantine, and changes no other. Confirming an earlier release never clears a later one.
 - Each release or withdrawal takes the next number, and nothing else takes one. No number is given out twice, even after its range has been reused. A restored pool has the numbers that it was given.
 - After a withdrawal, nobody is given the IDs until the new number has been confirmed and the wait from their release is over. A withdrawal is refused only if it names no unfinished quarantine, or the pool has used all 2^56 - 1 numbers.
 - A tenant that holds nothing is refused only if no gap is large enough, counting ranges whose quarantine has ended. The refusal says truly whether quarantined space would have made it fit.
 - A refused request leaves the pool as it was, and gives the right reason. `already_holds` names the range that the tenant holds, and `in_use` names the lowest lease or unfinished quarantine that the reservation overlaps.
+- Each entry gets the verdict that the table above gives it, once, in the order that they were given.
+- An import is refused exactly if an entry is a conflict, and then names the first and changes nothing. Otherwise it leases each `new` entry exactly its IDs, adds nothing else, keeps every lease, reservation and unfinished quarantine, and returns the right counts.
+- After an import, no ID of any entry is given out until the tenant that holds it is released, and then the rules for a released ID apply. An ignored entry's IDs are never given out.
+- `leases` returns every lease and nothing else, lowest first, and `missing_from` just those that aren't among the entries.
 
 Of the state file:
 
@@ -99,9 +177,11 @@ Of the state file:
 
 Of the command, once its arguments have been parsed:
 
-- `init` saves a pool with just the bounds, period and reservations that it was given, and never one in which ID 0 is free. Any other change saves just what the library makes of the pool that it read, at a time that it took from the clock after reading it. `list` and a refused command save nothing.
+- `init` saves a pool with just the bounds, period and reservations that it was given, and never one in which ID 0 is free. Any other change saves just what the library makes of the pool that it read, at a time that it took from the clock after reading it. `list`, `check`, `export` and a refused command save nothing.
 - A change prints nothing on standard output, and doesn't exit with 0, until its save has succeeded. `allocate` prints the range that the tenant has in the saved pool, and `release` prints the range that it held. The range and number that `release` or `withdraw` prints are those of an unconfirmed quarantine of that tenant's in the saved pool.
-- Codes 1, 3 and 4 are the library's own refusal of that request, with 3 and 4 as in the table. Code 6 means that the command succeeded.
+- Codes 1, 3 and 4 are the library's own refusal of that request, with 3 and 4 as in the table, or else `export` found that the tenant holds nothing. Code 6 means that the command succeeded. Code 7 means that `check` printed something, and 2 that the subuid file was refused before any change was begun.
+- `import` and `check` do nothing to FILE but read it. Each of its lines that isn't empty or a comment is passed to the library as an entry, or else the command stops. Parsing one line is only tested. `import` prints the library's counts, and the line that it names for a conflict has that entry.
+- `check` has nothing to print exactly if every lease is in the file, and importing the file into that pool would succeed and add nothing. It exits with 0 only then.
 - `list` has a line for each reservation, lease and unfinished quarantine, lowest first. Its free ranges are exactly what could be allocated. No ID of the pool is left out, and only reservations overlap.
 
 No index or sum in the library or the command can go out of range.
@@ -110,13 +190,14 @@ No index or sum in the library or the command can go out of range.
 
 ## What's only tested
 
-- That a valid command succeeds, how its arguments are parsed, and the wording of its messages and of each line that `list` prints. Generated requests are run through the library and through the command, and every answer and listing is compared with a model that tracks every ID.
+- That a valid command succeeds, how its arguments are parsed, and the wording of its messages and of the lines that `list`, `check` and `export` print, and their order in the last two. Generated requests are run through the library and through the command, and every answer and listing is compared with a model that tracks every ID.
+- Which lines of a subuid file are valid and what they mean, that the message names the first bad line, and that a repeated conflict is named by its first line.
 - That a state file from before releases were numbered opens with the right numbers, and that `init` exits with 2 when it would leave ID 0 free.
 - That a kill, a power loss or a failing disk leaves the old state or the new one, and that what `list`, a refusal or a repeated command reports after a kill survives a power loss. These run on a simulated disk.
 - That commands that run at once lose nothing, and that the time spent waiting for another one doesn't count toward a quarantine.
 - Which names a tenant may have, and that a repeated reservation is kept once.
-- That every command is quick on a full pool, and that another project can add the library and run the example above.
+- That every command is quick on a full pool and with 65,000 entries, and that another project can add the library and run the example above.
 
-Names, IDs, counts and release numbers are checked at run time, as they're read from the command line or the file.
+Names, IDs, counts and release numbers are checked at run time, as they're read from the command line or a file.
 
 Nothing checks that the host's clock is right, or that a confirmation is true. The state file has no checksum, so an edit that leaves it a valid pool is believed.
