@@ -144,6 +144,19 @@ pub fn Pool.import_entries(edit self, entries: [Entry], now: Moment) -> Imported
 
   if not added.is_empty() { @blocks = with_leases(@bounds, @blocks_in_force(now), added) }
 
+  // The reservations are all still there, so an ignored entry stays off limits.
+  prove every id: Id {
+    if is_off_limits(old self, id) { is_off_limits(self, id) }
+  }
+
+  prove every entry in entries {
+    if verdict_for(old self, entries, entry, now) is :ignored {
+      is_all_off_limits(self, entry.range)
+    }
+  } by {
+    prove is_all_off_limits(old self, entry.range)
+  }
+
   Imported {
     added: added.size,
     present: findings.count(finding => finding.verdict is :present),
