@@ -39,7 +39,7 @@ If you find leftover files after you've confirmed, `withdraw TENANT RANGE NUMBER
 |-|-|
 | 0 | It's done, and saved. |
 | 1 | It was refused, as when a tenant already holds a range, or an import has a conflict. |
-| 2 | The command line is wrong, `init` would have left ID 0 free, or the subuid file is malformed or can't be read. |
+| 2 | The command line is wrong, `allocate` was given a name that begins with `#`, `init` would have left ID 0 free, or the subuid file is malformed or can't be read. |
 | 3 | No gap is large enough, and quarantined space wouldn't make it fit. |
 | 4 | No gap is large enough, but quarantined space would make it fit. |
 | 5 | The state file is missing, damaged, hard-linked or can't be written or synced, or `init` found one there. |
@@ -108,7 +108,7 @@ web:362144:65536
 
 Remove a released tenant's line before you confirm. Once the quarantine has ended, that line is `new`, and an import would lease it again.
 
-In the file, empty lines and lines that begin with `#` are skipped, and so is an entry that repeats an earlier one exactly. (So a tenant whose name begins with `#` is always `missing`.) Every other line is `NAME:FIRST:COUNT`. The name is a tenant's, and the numbers are decimal with no leading zeros, which other tools would read as octal. COUNT is at least 1, and the last ID is at most 4294967294. Each entry gets the first verdict that fits:
+In the file, empty lines and lines that begin with `#` are skipped, and so is an entry that repeats an earlier one exactly. (So `allocate` refuses a name that begins with `#`. A tenant that already has one works with every other command, but is always `missing`.) Every other line is `NAME:FIRST:COUNT`. The name is a tenant's, and the numbers are decimal with no leading zeros, which other tools would read as octal. COUNT is at least 1, and the last ID is at most 4294967294. Each entry gets the first verdict that fits:
 
 | Verdict | Meaning | Conflict |
 |-|-|-|

@@ -22,7 +22,7 @@ data Options {
 type Command =
   | init(pool: Range, Init)  // create a pool of the IDs FIRST-LAST
   | reserve(range: Range)  // keep the IDs FIRST-LAST from ever being allocated
-  | allocate(tenant: Tenant, count: Count)  // lease a range, and print it as TENANT:FIRST:COUNT
+  | allocate(tenant: NewTenant, count: Count)  // lease a range, and print it as TENANT:FIRST:COUNT
   | release(tenant: Tenant)  // quarantine a tenant's range, and print FIRST-LAST NUMBER
   | confirm(tenant: Tenant, range: Range, number: Number)  // say that a release's files are gone
   | withdraw(tenant: Tenant, range: Range, number: Number)  // undo that, and print a new number
@@ -30,6 +30,10 @@ type Command =
   | import(file: cli.File)  // lease the new entries of a subuid file, or none if any conflicts
   | check(file: cli.File)  // print where a subuid file differs from the pool
   | export(tenant: Tenant?)  // print every lease, or one tenant's, as TENANT:FIRST:COUNT
+
+// Only `allocate` asks this of a name, since a pool may already have a tenant that breaks it.
+type NewTenant = Tenant
+  where not it.starts_with("#"), "can't begin with #, which starts a comment in a subuid file"
 
 data Init {
   wait: WaitingPeriod,   // the least time that a released range stays in quarantine, such as 168h

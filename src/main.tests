@@ -250,11 +250,44 @@ test "check is silent while the file agrees, and notices a line that's left in" 
   })
 }
 
-test "a lease whose name begins with # is always missing" with scenarios {
+test "allocate refuses a name that begins with #" with scenarios {
   with_pool(() => {
-    expect subids("allocate '#1' 5") == printed("#1:160:5\n")
+    before = scenarios.read_file("pool.json")
+    expect subids("allocate '{each("#web", "#")}' 10") == failed(
+      2,
+      "TENANT: can't begin with #, which starts a comment in a subuid file (see --help)",
+    )
+    expect scenarios.read_file("pool.json") == before
+    expect subids("allocate 'web#1' 10") == printed("web#1:160:10\n")
+  })
+}
+
+// Runs a scene on a pool in which #top holds 65,536 IDs, near the highest that there are.
+fn with_comment_name(scene: fn()) {
+  pool = """
+    \{"bounds": "4294900000-4294967294", "waiting_seconds": 604800, "next_number": 1,
+      "blocks": [\{"range": "4294900000-4294965535", "status": \{"leased": "#top"}}]}
+    """
+  scenarios.run(main, autostart: false, () => {
+    scenarios.write_file("pool.json", pool)
+    scene()
+  })
+}
+
+test "a name that already begins with # works with every command but allocate" with scenarios {
+  with_comment_name(() => {
+    expect subids("allocate '#top' 10").exit_code == 2
+    expect subids("export '#top'") == printed("#top:4294900000:65536\n")
+    expect subids("release '#top'") == printed("4294900000-4294965535 1\n")
+    expect subids("withdraw '#top' 4294900000-4294965535 1") == printed("4294900000-4294965535 2\n")
+    expect subids("confirm '#top' 4294900000-4294965535 2") == printed("")
+  })
+}
+
+test "a lease whose name begins with # is always missing" with scenarios {
+  with_comment_name(() => {
     scenarios.write_file("subuid", subids("export").stdout)
-    expect subids("check subuid") == differs(["missing #1:160:5"])
+    expect subids("check subuid") == differs(["missing #top:4294900000:65536"])
   })
 }
 
