@@ -18,6 +18,8 @@ pub type Tenant = pools.Tenant
 pub type WaitingPeriod = pools.WaitingPeriod
 pub type ReleaseNumber = pools.ReleaseNumber
 pub type Release = pools.Release
+pub type Resized = pools.Resized
+pub type Room = pools.Room
 pub type Block = pools.Block
 pub type Status = pools.Status
 pub type Quarantine = pools.Quarantine

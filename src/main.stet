@@ -237,7 +237,7 @@ fn failure_for(refusal: Refusal) -> Failure {
     :no_room => :no_room
     :room_is_quarantined => :room_is_quarantined
     :already_holds(_) | :in_use(_) | :holds_nothing | :not_in_quarantine => :refused
-    :wrong_number | :out_of_numbers | :conflict(_) => :refused
+    :wrong_number | :out_of_numbers | :conflict(_) | :cannot_grow(_) => :refused
   }
 }
 

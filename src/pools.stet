@@ -25,6 +25,15 @@ pub type ReleaseNumber = Size
 // One release of a range, as a confirmation or a withdrawal has to name it.
 pub data Release { range: Range, number: ReleaseNumber }
 
+// A lease's range after a resize. If it shrank, `release` names the IDs that it gave up.
+pub data Resized { range: Range, release: Release? }
+
+// How far a lease could have grown, when it was refused a larger count.
+pub data Room {
+  largest_count: Count,
+  fits_later: Bool,  // The count that was asked for would fit if every quarantine ended.
+}
+
 pub data Quarantine {
   tenant: Tenant,
   released_at: Moment,
@@ -38,7 +47,8 @@ pub type Status = reserved | leased(Tenant) | quarantined(Quarantine)
 pub data Block { range: Range, status: Status }
 
 // Free space isn't stored. It's whatever the blocks in force leave, so a range merges with its free
-// neighbors at the moment that its quarantine ends. Its block is dropped when one is next added.
+// neighbors at the moment that its quarantine ends. Its block is dropped when free IDs are next
+// taken.
 pub type Pool {
   pub readonly bounds: Range,
   pub readonly waiting_period: WaitingPeriod,
@@ -59,11 +69,12 @@ pub type Refusal =
   | room_is_quarantined   // No gap is large enough, but one would be with the quarantined space.
   | already_holds(Range)  // The tenant has this range, and can't have a second.
   | in_use(Block)         // A reservation would overlap this lease or quarantine.
-  | holds_nothing         // The tenant has no range to release.
+  | holds_nothing         // The tenant has no range to release or resize.
   | not_in_quarantine     // The tenant has no such range to confirm or withdraw.
   | wrong_number          // The tenant has that range in quarantine, under another release number.
   | out_of_numbers        // The pool has given out every release number.
   | conflict(Finding)     // This is the first entry of an import that's a conflict.
+  | cannot_grow(Room)     // Too few of the IDs straight after the lease are free.
 
 pub Refusal is Shown {
   fn text(self) -> Text {
@@ -77,6 +88,10 @@ pub Refusal is Shown {
       :wrong_number => "that range's quarantine has another release number"
       :out_of_numbers => "the pool has run out of release numbers"
       :conflict(found) => "{found.entry} has the verdict {found.verdict}, so nothing was imported"
+      :cannot_grow(Room { largest_count, fits_later: true }) =>
+        "there's room for at most {largest_count}, but quarantined space would make it fit"
+      :cannot_grow(Room { largest_count, fits_later: false }) =>
+        "there's room for at most {largest_count}, and quarantined space wouldn't make it fit"
     }
   }
 }
@@ -264,6 +279,47 @@ pub fn Pool.release(edit self, tenant: Tenant, now: Moment) -> Release fails Ref
   Release { range: @blocks[at].range, number }
 }
 
+// Makes a tenant's lease exactly `count` IDs long, without moving its first. It grows only into
+// free IDs. Those that it gives up may still own files, so they go into quarantine as in a release.
+pub fn Pool.resize(edit self, tenant: Tenant, count: Count, now: Moment) -> Resized fails Refusal {
+  at = @blocks.find_where(block => block.is_leased_to(tenant)) else fail :holds_nothing
+  held = @blocks[at].range
+  if count == held.size() { return Resized { range: held, release: none } }
+  if count < held.size() {
+    @shrink(at, tenant, count, now)
+  } else {
+    @grow(held, tenant, count, now)
+  }
+}
+
+fn Pool.shrink(edit self, at: Size, tenant: Tenant, count: Count, now: Moment) -> Resized
+    fails Refusal {
+  held = @blocks[at].range
+  kept = Range { first: held.first, last: held.first + count - 1 }
+  given_up = Range { first: kept.last + 1, last: held.last }
+  number = take_number(edit @next_number)
+  quarantine = Quarantine { tenant, released_at: now, is_confirmed: false, number }
+  @blocks[at].range = kept
+  @blocks.insert(at + 1, Block { range: given_up, status: :quarantined(quarantine) })
+  Resized { range: kept, release: Release { range: given_up, number } }
+}
+
+fn Pool.grow(edit self, held: Range, tenant: Tenant, count: Count, now: Moment) -> Resized
+    fails Refusal {
+  var others = @blocks_in_force(now).filter(block => not block.is_leased_to(tenant))
+  largest_count = room_from(held.first, @bounds, others)
+  if count > largest_count {
+    without_quarantine = others.filter(block => block.status is not :quarantined(_))
+    fits_later = count <= room_from(held.first, @bounds, without_quarantine)
+    fail :cannot_grow(Room { largest_count, fits_later })
+  }
+
+  range = Range { first: held.first, last: held.first + count - 1 }
+  insert_in_order(edit others, Block { range, status: :leased(tenant) })
+  @blocks = others
+  Resized { range, release: none }
+}
+
 // Records the administrator's word that the files from one release are gone. It names the release
 // by its number, so that a confirmation that's repeated late can't clear a later one.
 pub fn Pool.confirm(edit self, tenant: Tenant, release: Release) fails Refusal {
@@ -403,6 +459,12 @@ fn first_fit(bounds: Range, blocks: [Block], count: Count) -> Range? {
   taken = blocks.map(block => block.range)
   gap = try gaps.find(bounds, taken).first_where(gap => gap.size() >= count)
   Range { first: gap.first, last: gap.first + count - 1 }
+}
+
+// Counts the IDs from `first`, which no block has, up to the next block or the end of the pool.
+fn room_from(first: Id, bounds: Range, blocks: [Block]) -> Count {
+  next = blocks.first_where(block => block.range.first > first) else return bounds.last + 1 - first
+  min(next.range.first, bounds.last + 1) - first
 }
 
 fn insert_in_order(edit blocks: List<Block>, take block: Block) {

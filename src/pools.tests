@@ -205,6 +205,85 @@ test "quarantined IDs can't be reserved until the quarantine ends" {
   expect pool.allocate("db", 19, start + 1h) == span(100, 118)
 }
 
+test "a lease grows into the free IDs straight after it, and never moves" {
+  var pool = Pool.new(span(100, 199), 1h, [span(120, 120)])
+  _ = pool.allocate("web", 10, start)
+  expect pool.resize("web", 21, start) fails no_room_above(20)
+  expect pool.resize("web", 20, start) == Resized { range: span(100, 119), release: none }
+  expect pool.range_of("web") == span(100, 119) and pool.next_number == 1
+
+  db = pool.allocate("db", 5, start)
+  _ = pool.allocate("mail", 5, start)
+  expect pool.resize("db", 6, start) fails no_room_above(5)
+  expect pool.range_of("db") == db
+}
+
+fn no_room_above(largest_count: Count, fits_later: Bool = false) -> Refusal {
+  :cannot_grow(Room { largest_count, fits_later })
+}
+
+test "a lease stops at the end of the pool, even if a reservation lies beyond it" {
+  var pool = Pool.new(span(100, 199), 1h, [span(250, 259)])
+  _ = pool.allocate("web", 10, start)
+  expect pool.resize("web", each(101, ids.max_id + 1), start) fails no_room_above(100)
+  expect pool.resize("web", 100, start).range == span(100, 199)
+}
+
+test "a lease can grow to every ID that there is, and shrink to one" {
+  var pool = Pool.new(span(0, ids.max_id), 1h)
+  _ = pool.allocate("web", 1, start)
+  expect pool.resize("web", ids.max_id + 1, start).range == span(0, ids.max_id)
+  expect pool.resize("web", 1, start).release == Release { range: span(1, ids.max_id), number: 1 }
+}
+
+test "a lease grows into a quarantine only once it has ended" {
+  var pool = pool_with_quarantine()
+  _ = pool.allocate("db", 5, start)
+  pool.confirm("web", web_release)
+  count = each(11, 30)
+  expect pool.resize("db", count, start + 1h - 1us) fails no_room_above(10, fits_later: true)
+  expect pool.resize("db", 31, start) fails no_room_above(10)
+  grown = pool.resize("db", count, start + 1h).range
+  expect pool.blocks == [Block { range: grown, status: :leased("db") }]
+}
+
+test "the IDs that a shrink gives up are in quarantine, even for that tenant" {
+  var pool = Pool.new(span(100, 129), 1h)
+  _ = pool.allocate("web", 30, start)
+  release = Release { range: span(110, 129), number: 1 }
+  expect pool.resize("web", 10, start) == Resized { range: span(100, 109), release }
+  expect pool.allocate("db", 1, start + 1_000_000h) fails :room_is_quarantined
+  expect pool.resize("web", 11, start + 1_000_000h) fails no_room_above(10, fits_later: true)
+
+  pool.confirm("web", release)
+  expect pool.allocate("db", 1, start + 1h - 1us) fails :room_is_quarantined
+  expect pool.allocate("db", 20, start + 1h) == release.range
+}
+
+test "a confirmation that's repeated late doesn't count for a second shrink" {
+  var pool = Pool.new(span(100, 129), 0s)
+  _ = pool.allocate("web", 30, start)
+  first = pool.resize("web", 10, start).release else panic("it shrank")
+  pool.confirm("web", first)
+  _ = pool.resize("web", 30, start)
+  expect pool.resize("web", 10, start).release == Release { ..first, number: 2 }
+  expect pool.confirm("web", first) fails :wrong_number
+}
+
+test "a resize to the same size changes nothing, and keeps a quarantine that has ended" {
+  var pool = pool_with_quarantine()
+  db = pool.allocate("db", 10, start)
+  pool.confirm("web", web_release)
+  before = copy pool
+  expect pool.resize("db", 10, start + 1h) == Resized { range: db, release: none }
+  expect pool == before
+}
+
+test "only a tenant that holds a range can resize it" {
+  var pool = pool_with_quarantine()
+  expect pool.resize(each("web", "db"), 10, start) fails :holds_nothing
+}
+
 test "blocks that break a rule aren't restored" {
   web = Block { range: span(110, 119), status: :leased("web") }
   blocks: List<Block> = each(
@@ -230,7 +309,7 @@ test "a pool isn't restored with a next number that it may have given out" {
   expect Pool.restore(span(100, 129), 1h, [], 0) is none
 }
 
-test "a pool that runs out of numbers refuses a release or a withdrawal" {
+test "a pool that runs out of numbers refuses a release, a shrink or a withdrawal" {
   var pool = Pool.restore(span(100, 129), 1h, [], Size.largest() - 1) else panic("it's sound")
   _ = pool.allocate("web", 10, start)
   db = pool.allocate("db", 10, start)
@@ -238,5 +317,7 @@ test "a pool that runs out of numbers refuses a release or a withdrawal" {
   expect last.number == Size.largest() - 1
   expect pool.withdraw("web", last, start) fails :out_of_numbers
   expect pool.release("db", start) fails :out_of_numbers
+  expect pool.resize("db", 9, start) fails :out_of_numbers
   expect pool.range_of("db") == db
+  expect pool.resize("db", each(10, 11), start).release is none
 }
