@@ -23,6 +23,7 @@ type Command =
   | init(pool: Range, Init)  // create a pool of the IDs FIRST-LAST
   | reserve(range: Range)  // keep the IDs FIRST-LAST from ever being allocated
   | allocate(tenant: NewTenant, count: Count)  // lease a range, and print it as TENANT:FIRST:COUNT
+  | resize(tenant: Tenant, count: Count)  // grow a lease in place, or quarantine its highest IDs
   | release(tenant: Tenant)  // quarantine a tenant's range, and print FIRST-LAST NUMBER
   | confirm(tenant: Tenant, range: Range, number: Number)  // say that a release's files are gone
   | withdraw(tenant: Tenant, range: Range, number: Number)  // undo that, and print a new number
@@ -123,6 +124,14 @@ fn run(path: Path, command: Command) -> Text {
         and saved.range_of(tenant) is some(range)
         and range.size() == count
         and result == "{tenant}:{range.first}:{count}\n"
+      :resize(tenant, count) => io.update returned _
+        and last state_file.decode returned loaded
+        and loaded.range_of(tenant) is some(held)
+        and last state_file.encode(saved) returned _
+        and saved.range_of(tenant) is some(range)
+        and range.first == held.first
+        and range.size() == count
+        and result == "{tenant}:{range.first}:{count}\n"
       :release(tenant) => io.update returned _
         and last state_file.decode returned loaded
         and loaded.range_of(tenant) is some(range)
@@ -189,6 +198,10 @@ fn run(path: Path, command: Command) -> Text {
     }
     :allocate(tenant, count) => {
       range = state_file.update(path, (edit pool, now) => pool.allocate(tenant, count, now))
+      "{tenant}:{range.first}:{range.size()}\n"
+    }
+    :resize(tenant, count) => {
+      range = state_file.update(path, (edit pool, now) => pool.resize(tenant, count, now)).range
       "{tenant}:{range.first}:{range.size()}\n"
     }
     :release(tenant) => {
@@ -323,6 +336,7 @@ fn changed(take pool: Pool, command: Command, now: Moment) -> Pool {
   match command {
     :reserve(range) => pool.reserve(range, now)
     :allocate(tenant, count) => _ = pool.allocate(tenant, count, now)
+    :resize(tenant, count) => _ = pool.resize(tenant, count, now)
     :release(tenant) => _ = pool.release(tenant, now)
     :confirm(tenant, range, number) => pool.confirm(tenant, Release { range, number: number.value })
     :withdraw(tenant, range, number) =>

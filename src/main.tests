@@ -85,6 +85,82 @@ test "a withdrawn confirmation holds a range until the new number is confirmed" 
   })
 }
 
+test "a lease grows up to its neighbor, and a script can retry" with scenarios {
+  pool = """
+    \{"bounds": "100000-999999", "waiting_seconds": 604800, "next_number": 1, "blocks": [
+      \{"range": "100000-165535", "status": \{"leased": "web"}},
+      \{"range": "231072-296607", "status": \{"leased": "db"}},
+      \{"range": "300000-300999", "status": "reserved"}
+    ]}
+    """
+  scenarios.run(main, autostart: false, () => {
+    scenarios.write_file("pool.json", pool)
+    expect subids("resize web 131072") == printed("web:100000:131072\n")
+    saved = scenarios.read_file("pool.json")
+    expect subids("resize web 131072") == printed("web:100000:131072\n")
+    expect subids("resize db 68929") == no_room_above(68928)
+    expect scenarios.read_file("pool.json") == saved
+    expect subids("list").stdout.lines() == [
+      "100000-231071 131072 leased web",
+      "231072-296607 65536 leased db",
+      "296608-299999 3392 free",
+      "300000-300999 1000 reserved",
+      "301000-999999 699000 free",
+    ]
+  })
+}
+
+fn no_room_above(count: Int) -> CommandResult {
+  failed(1, "there's room for at most {count}, and quarantined space wouldn't make it fit")
+}
+
+test "a lease grows over a quarantine that has ended, up to one that hasn't" with scenarios {
+  pool = """
+    \{"bounds": "100000-999999", "waiting_seconds": 604800, "next_number": 3, "blocks": [
+      \{"range": "100000-165535", "status": \{"leased": "web"}},
+      \{"range": "165536-199999", "status": \{"quarantined": \{"tenant": "old",
+        "released_at": "2020-01-01T00:00:00.000Z", "is_confirmed": true, "number": 1}}},
+      \{"range": "250000-259999", "status": \{"quarantined": \{"tenant": "mail",
+        "released_at": "2100-01-01T00:00:00.000Z", "is_confirmed": true, "number": 2}}}
+    ]}
+    """
+  scenarios.run(main, autostart: false, () => {
+    scenarios.write_file("pool.json", pool)
+    expect subids("resize web 150001")
+      == failed(1, "there's room for at most 150000, but quarantined space would make it fit")
+    expect subids("resize mail 20000") == failed(1, "that tenant holds no range")
+    expect subids("resize web 150000") == printed("web:100000:150000\n")
+  })
+}
+
+test "a shrink's IDs are reused once they've waited and been confirmed" with scenarios {
+  with_pool(() => {
+    for _ in 0..2 { expect subids("resize db 5") == printed("db:110:5\n") }
+    ends = saved_release_time(block: 2) + 1h
+    expect subids("list").stdout.lines()[1..3]
+      == ["110-114 5 leased db", "115-129 15 quarantined db unconfirmed wait-ends={ends} release=2"]
+    expect subids("confirm db 115-129 2") == printed("")
+    scenarios.move_clock(59m)
+    expect subids("allocate mail 5") == printed("mail:160:5\n")
+    scenarios.move_clock(1m)
+    expect subids("allocate cache 5") == printed("cache:115:5\n")
+  })
+}
+
+test "export, check and release go by the new size" with scenarios {
+  (count, verdict) = each((3, "quarantined"), (8, "leased"))
+  with_pool(() => {
+    expect subids("import subuid").exit_code == 0
+    line = "ann:190:{count}"
+    expect subids("resize ann {count}") == printed("{line}\n")
+    expect subids("export ann") == printed("{line}\n")
+    expect subids("check subuid") == differs(["{verdict} ann:190:5", "missing {line}"])
+    scenarios.write_file("subuid", subids("export").stdout)
+    expect subids("check subuid") == printed("")
+    expect subids("release ann").stdout.starts_with("190-{189 + count} ")
+  })
+}
+
 test "a state file from before releases were numbered has number 0 for each" with scenarios {
   old_file = """
     \{"bounds": "100000-299999", "waiting_seconds": 604800, "blocks": [
@@ -277,6 +353,8 @@ fn with_comment_name(scene: fn()) {
 test "a name that already begins with # works with every command but allocate" with scenarios {
   with_comment_name(() => {
     expect subids("allocate '#top' 10").exit_code == 2
+    expect subids("resize '#top' 4294967295") == no_room_above(67295)
+    expect subids("resize '#top' 65536") == printed("#top:4294900000:65536\n")
     expect subids("export '#top'") == printed("#top:4294900000:65536\n")
     expect subids("release '#top'") == printed("4294900000-4294965535 1\n")
     expect subids("withdraw '#top' 4294900000-4294965535 1") == printed("4294900000-4294965535 2\n")
@@ -321,6 +399,12 @@ test "a refused command says why, and leaves the file as it was" with scenarios 
     ),
     ("allocate db 1", failed(1, "that tenant already holds 110-129")),
     ("reserve 159-170", failed(1, "that overlaps 130-159, which is leased or in quarantine")),
+    (
+      "resize db 21",
+      failed(1, "there's room for at most 20, but quarantined space would make it fit"),
+    ),
+    ("resize db 91", no_room_above(20)),
+    ("resize web 30", failed(1, "that tenant holds no range")),
     ("release web", failed(1, "that tenant holds no range")),
     ("export web", failed(1, "that tenant holds no range")),
     (
@@ -412,6 +496,10 @@ test "a wrong command line exits with 2" with scenarios {
     "allocate mail 4294967296",
     "allocate a:b 1",
     "allocate '' 1",
+    "resize db",
+    "resize db 0",
+    "resize db 4294967296",
+    "resize a:b 1",
     "reserve 5-4",
     "reserve 0-4294967295",
     "confirm web",
@@ -478,6 +566,7 @@ test "a missing or damaged state file stops every command" with scenarios {
     "export web",
     "reserve 1-2",
     "allocate web 1",
+    "resize web 1",
     "release web",
     "confirm web 1-2 1",
     "withdraw web 1-2 1",
@@ -499,6 +588,7 @@ test "a state file with two hard links isn't changed until one is removed" with 
   change = each(
     "allocate mail 5",
     "reserve 170-179",
+    "resize db 5",
     "release db",
     "confirm web 130-159 1",
     "withdraw web 130-159 1",
@@ -600,6 +690,7 @@ test "a power loss never undoes the file that a command found or left" with scen
     ("new.json", "init 100-199 --wait 1h"),
     ("pool.json", "reserve 170-179"),
     ("pool.json", "allocate mail 5"),
+    ("pool.json", "resize db 5"),
     ("pool.json", "release db"),
     ("pool.json", "confirm web 130-159 1"),
     ("pool.json", "withdraw web 130-159 1"),
@@ -666,9 +757,36 @@ test "two commands at once act as if one ran after the other" with scenarios {
   with_pool(() => scenarios.check_concurrent(first.arguments, second.arguments))
 }
 
+test "a lease that grows takes turns with a command that wants the same IDs" with scenarios {
+  rival = each("resize mail 20", "allocate cache 5", "reserve 165-169")
+  with_pool(() => {
+    expect subids("allocate mail 5") == printed("mail:160:5\n")
+    scenarios.check_concurrent("--state pool.json resize mail 20", "--state pool.json {rival}")
+  })
+}
+
 test "a crash or a failing disk leaves the old state or the new one" with scenarios {
   command = each(Use.allocate, Use.reserve, Use.confirm, Use.withdraw, Use.import, Use.init)
   with_pool(() => scenarios.check_all_or_nothing(command.arguments))
+}
+
+test "a crash or a failing disk leaves a lease at its old size or its new one" with scenarios {
+  with_pool(() => {
+    expect subids("allocate mail 5") == printed("mail:160:5\n")
+    scenarios.check_all_or_nothing("--state pool.json resize mail 10")
+  })
+}
+
+test "a crash or a failing disk never frees the IDs that a shrink gives up" with scenarios {
+  // This is always refused. Its reason says how many IDs db holds, and that the next isn't free.
+  probe = "--state pool.json resize db 21"
+  with_pool(
+    () => scenarios.check_all_or_nothing(
+      "--state pool.json resize db 5",
+      reads: [probe],
+      ignored_files: ["pool.json"],
+    )
+  )
 }
 
 test "a crash or a failing disk leaves a range either leased or quarantined" with scenarios {
