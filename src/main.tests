@@ -456,6 +456,7 @@ fn arguments_for(request: Request) -> Text {
   match request {
     :reserve(range) => "reserve {range.first}-{range.last}"
     :allocate(name, count) => "allocate {name} {count}"
+    :resize(name, count) => "resize {name} {count}"
     :release(name) => "release {name}"
     :confirm(name, range, number) => "confirm {name} {range.first}-{range.last} {number}"
     :withdraw(name, range, number) => "withdraw {name} {range.first}-{range.last} {number}"
@@ -466,8 +467,9 @@ fn arguments_for(request: Request) -> Text {
 fn result_for(request: Request, answer: Answer) -> CommandResult {
   match answer {
     :done => printed("")
-    :range(range) => {
-      :allocate(name, count) = request else panic("only an allocation is answered with a range")
+    :range(range) | :shrunk(range, _, _) => {
+      (:allocate(name, count) | :resize(name, count)) =
+        request else panic("only an allocation or a resize is answered with a range")
       printed("{name}:{range.first}:{count}\n")
     }
     :numbered(range, number) => printed("{range.first}-{range.last} {number}\n")

@@ -5,7 +5,7 @@ import ./helpers { as_lines, span }
 import ./ids { Range }
 import ./listing
 import ./pools {
-  Block, Entry, Finding, Imported, Pool, Quarantine, Refusal, ReleaseNumber, Verdict,
+  Block, Entry, Finding, Imported, Pool, Quarantine, Refusal, ReleaseNumber, Room, Verdict,
 }
 
 // The pool is 2-13, so that reservations can reach outside it on both sides.
@@ -29,6 +29,7 @@ pub fn entry_for(line: Line) -> Entry {
 pub type Step =
   | reserve(SmallId, SmallId)
   | allocate(Name, SmallCount)
+  | resize(Name, SmallCount)
   | release(Name)
   | confirm(Name, SmallId, SmallNumber)
   | withdraw(Name, SmallId, SmallNumber)
@@ -38,6 +39,7 @@ pub type Step =
 pub type Request =
   | reserve(Range)
   | allocate(Name, SmallCount)
+  | resize(Name, SmallCount)
   | release(Name)
   | confirm(Name, Range, ReleaseNumber)
   | withdraw(Name, Range, ReleaseNumber)
@@ -47,10 +49,11 @@ pub type Answer =
   | done
   | range(Range)
   | numbered(Range, ReleaseNumber)
+  | shrunk(kept: Range, given_up: Range, ReleaseNumber)
   | imported(Imported)
   | refused(Refusal)
 
-// `lease` is the whole range that the ID was handed out in.
+// `lease` is the whole range that the ID was released in.
 data Release { name: Name, lease: Range, at: Moment, is_confirmed: Bool, number: ReleaseNumber }
 type Use = free | reserved | held(Name) | released(Release)
 
@@ -94,6 +97,7 @@ pub fn Model.begin(edit self, step: Step) -> List<Request> {
   match step {
     :reserve(a, b) => [:reserve(span(min(a, b), min(max(a, b), min(a, b) + 3)))]
     :allocate(name, count) => [:allocate(name, count)]
+    :resize(name, count) => [:resize(name, count)]
     :release(name) => [:release(name)]
     :confirm(name, id, number) =>
       @guesses(name, id, number).map(((a, b, c)) => Request.confirm(a, b, c))
@@ -131,6 +135,7 @@ pub fn Model.answer(edit self, request: Request) -> Answer {
   match request {
     :reserve(range) => @reserve(range)
     :allocate(name, count) => @allocate(name, count)
+    :resize(name, count) => @resize(name, count)
     :import(entries) => @import_entries(entries)
     :release(name) => {
       lease = @held_by(name) else return :refused(:holds_nothing)
@@ -183,6 +188,30 @@ fn Model.allocate(edit self, name: Name, count: Int) -> Answer {
   @forget_ended_quarantines()
   @mark(run, :held(name))
   :range(run)
+}
+
+fn Model.resize(edit self, name: Name, count: Int) -> Answer {
+  held = @held_by(name) else return :refused(:holds_nothing)
+  last = held.first + count - 1
+  if last < held.last {
+    lease = span(last + 1, held.last)
+    @numbers_given += 1
+    number = @numbers_given
+    @mark(lease, :released(Release { name, lease, at: @now, is_confirmed: false, number }))
+    return :shrunk(span(held.first, last), lease, number)
+  }
+
+  var highest = held.last
+  while @can_be_given(highest + 1) { highest += 1 }
+  if last > highest {
+    fits_later = last <= pool_last
+      and ids_in(span(held.last + 1, last)).all(id => @ids[id] is :free | :released(_))
+    return :refused(:cannot_grow(Room { largest_count: highest - held.first + 1, fits_later }))
+  }
+
+  if last > held.last { @forget_ended_quarantines() }
+  @mark(span(held.first, last), :held(name))
+  :range(span(held.first, last))
 }
 
 fn Model.import_entries(edit self, entries: [Entry]) -> Answer {
@@ -329,6 +358,11 @@ fn ask(edit pool: Pool, request: Request, now: Moment) -> Answer {
     match request {
       :reserve(range) => pool.reserve(range, now)
       :allocate(name, count) => return :range(pool.allocate(name.name, count, now))
+      :resize(name, count) => {
+        resized = pool.resize(name.name, count, now)
+        release = resized.release else return :range(resized.range)
+        return :shrunk(resized.range, release.range, release.number)
+      }
       :import(entries) => return :imported(pool.import_entries(entries, now))
       :release(name) => return numbered(pool.release(name.name, now))
       :confirm(name, range, number) => pool.confirm(name.name, pools.Release { range, number })
