@@ -60,3 +60,20 @@ wait
 
 echo 'added=2 present=0 ignored=0' | diff - counts
 "$PROGRAM" --state imports.json check "subuid$(cat won)"
+
+# Ten tenants shrink at once, while each tries to grow and others try to take the IDs given up.
+"$PROGRAM" --state resizes.json init 1000-1099 --wait 0s
+for n in $(seq 0 9); do "$PROGRAM" --state resizes.json allocate "tenant$n" 10 > lease; done
+for n in $(seq 0 9); do
+  "$PROGRAM" --state resizes.json resize "tenant$n" 4 >> shrunk &
+  "$PROGRAM" --state resizes.json resize "tenant$n" 11 >> stolen 2>> errors &
+  "$PROGRAM" --state resizes.json allocate "new$n" 1 >> stolen 2>> errors &
+done
+wait
+
+test ! -s stolen
+seq 0 9 | sed 's/.*/tenant&:10&0:4/' > expected
+sort shrunk | diff expected -
+"$PROGRAM" --state resizes.json export | diff expected -
+seq 10 > expected
+"$PROGRAM" --state resizes.json list | sed -n 's/.* release=//p' | sort -n | diff expected -

@@ -38,12 +38,19 @@ subids confirm tenant65534 4294836224-4294901759 1
 subids reserve 4294967294-4294967294
 expect_equal "$(subids allocate web 131070)" web:4294836224:131070
 expect_equal "$(subids list | grep -c ' leased ')" 65534
+expect_exit 1 resize web 4294967295
+grep -q 'at most 131070,' errors
+expect_equal "$(subids resize tenant1 1)" tenant1:65536:1
+subids confirm tenant1 65537-131071 2
+expect_equal "$(subids resize tenant1 65536)" tenant1:65536:65536
 
 # Makes one of each change to a pool whose highest IDs are free.
 change_and_list() {
   expect_exit 3 allocate web 4294967295
   subids reserve 4294967294-4294967294
   subids allocate web 65536 > lease
+  expect_exit 1 resize web 4294967295
+  subids resize web 65537 > lease
   released=$(subids release web)
   subids confirm web $(subids withdraw web $released)
   expect_equal "$(subids list | grep -c "$1")" "$2"
