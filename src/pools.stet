@@ -282,6 +282,37 @@ pub fn Pool.release(edit self, tenant: Tenant, now: Moment) -> Release fails Ref
 // Makes a tenant's lease exactly `count` IDs long, without moving its first. It grows only into
 // free IDs. Those that it gives up may still own files, so they go into quarantine as in a release.
 pub fn Pool.resize(edit self, tenant: Tenant, count: Count, now: Moment) -> Resized fails Refusal {
+  claim (fails :holds_nothing) == ((old self).range_of(tenant) is none)
+  claim if fails { identical(self, old self) }
+  claim if (old self).range_of(tenant) is some(held) {
+    succeeds == can_resize(old self, held, count, now)
+      and (fails :out_of_numbers) == (fails and count < held.size())
+      and (fails :cannot_grow(_)) == (fails and count > held.size())
+  }
+
+  claim if fails :cannot_grow(room) {
+    (old self).range_of(tenant) is some(held) and is_room_for(room, old self, held, count, now)
+  }
+
+  claim if succeeds {
+    (old self).range_of(tenant) is some(held)
+      and @range_of(tenant) == result.range
+      and result.range.first == held.first
+      and result.range.size() == count
+      and if count < held.size() {
+        result.release is some(release)
+          and release.range == Range { first: result.range.last + 1, last: held.last }
+          and shrinks(old self, self, tenant, result.range, release, now)
+      } else {
+        result.release is none
+          and if count == held.size() {
+            identical(self, old self)
+          } else {
+            grows(old self, self, tenant, result.range, now)
+          }
+      }
+  }
+
   at = @blocks.find_where(block => block.is_leased_to(tenant)) else fail :holds_nothing
   held = @blocks[at].range
   if count == held.size() { return Resized { range: held, release: none } }
@@ -294,6 +325,9 @@ pub fn Pool.resize(edit self, tenant: Tenant, count: Count, now: Moment) -> Resi
 
 fn Pool.shrink(edit self, at: Size, tenant: Tenant, count: Count, now: Moment) -> Resized
     fails Refusal {
+  proved require at < @blocks.size and @blocks[at].status == :leased(tenant)
+  proved require count < @blocks[at].range.size()
+
   held = @blocks[at].range
   kept = Range { first: held.first, last: held.first + count - 1 }
   given_up = Range { first: kept.last + 1, last: held.last }
@@ -306,11 +340,45 @@ fn Pool.shrink(edit self, at: Size, tenant: Tenant, count: Count, now: Moment) -
 
 fn Pool.grow(edit self, held: Range, tenant: Tenant, count: Count, now: Moment) -> Resized
     fails Refusal {
+  proved require @range_of(tenant) == held and count > held.size()
+
+  claim succeeds == can_resize(old self, held, count, now)
+  claim if fails { fails :cannot_grow(_) and identical(self, old self) }
+  claim if fails :cannot_grow(room) { is_room_for(room, old self, held, count, now) }
+  claim if succeeds {
+    result.range.first == held.first and result.range.size() == count and result.release is none
+  }
+
+  claim if succeeds { grows(old self, self, tenant, result.range, now) }
+
   var others = @blocks_in_force(now).filter(block => not block.is_leased_to(tenant))
+  prove every block: Block {
+    others.has(block)
+      == (@blocks.has(block)
+        and block.status != :leased(tenant)
+        and not is_reusable(block, @waiting_period, now))
+  }
+
   largest_count = room_from(held.first, @bounds, others)
+  prove every larger: Count {
+    if extension(held, larger) is some(added) {
+      is_free(self, added, now) == (larger <= largest_count)
+    }
+  } by {
+    if extension(held, larger) is some(added) {
+      prove is_free(self, added, now)
+        == is_clear(Range { first: held.first, last: added.last }, @bounds, others)
+    }
+  }
+
   if count > largest_count {
     without_quarantine = others.filter(block => block.status is not :quarantined(_))
     fits_later = count <= room_from(held.first, @bounds, without_quarantine)
+    prove if extension(held, count) is some(added) {
+      is_free_or_quarantined(self, added)
+        == is_clear(Range { first: held.first, last: added.last }, @bounds, without_quarantine)
+    }
+
     fail :cannot_grow(Room { largest_count, fits_later })
   }
 
@@ -463,6 +531,13 @@ fn first_fit(bounds: Range, blocks: [Block], count: Count) -> Range? {
 
 // Counts the IDs from `first`, which no block has, up to the next block or the end of the pool.
 fn room_from(first: Id, bounds: Range, blocks: [Block]) -> Count {
+  proved require is_sound(bounds, blocks) and is_clear(Range { first, last: first }, bounds, blocks)
+
+  claim first + result - 1 <= bounds.last
+  claim every range: Range {
+    if range.first == first { is_clear(range, bounds, blocks) == (range.size() <= result) }
+  }
+
   next = blocks.first_where(block => block.range.first > first) else return bounds.last + 1 - first
   min(next.range.first, bounds.last + 1) - first
 }
@@ -543,5 +618,58 @@ spec fn adds(before: Pool, after: Pool, added: Block, now: Moment) -> Bool {
     after.blocks.has(block)
       == (block == added
         or (before.blocks.has(block) and not is_reusable(block, before.waiting_period, now)))
+  }
+}
+
+spec fn can_resize(pool: Pool, held: Range, count: Int, now: Moment) -> Bool {
+  if count < held.size() { return pool.next_number < Size.largest() }
+  count == held.size() or (extension(held, count) is some(added) and is_free(pool, added, now))
+}
+
+// It has the largest count that would have worked, and says truly whether `count` would fit later.
+spec fn is_room_for(room: Room, pool: Pool, held: Range, count: Int, now: Moment) -> Bool {
+  can_resize(pool, held, room.largest_count, now)
+    and (every other: Count {
+      if can_resize(pool, held, other, now) { other <= room.largest_count }
+    })
+    and room.fits_later
+      == (extension(held, count) is some(added) and is_free_or_quarantined(pool, added))
+}
+
+// These are the IDs that a larger count adds to a range, if there are that many IDs above it.
+spec fn extension(held: Range, count: Int) -> Range? {
+  last = held.first + count - 1
+  if held.last < last <= ids.max_id { Range { first: held.last + 1, last } } else { none }
+}
+
+// The lease becomes `kept`, the rest is in quarantine under the next number, and nothing else
+// changes.
+spec fn shrinks(
+  before: Pool,
+  after: Pool,
+  tenant: Tenant,
+  kept: Range,
+  release: Release,
+  now: Moment,
+) -> Bool {
+  held = Quarantine { tenant, released_at: now, is_confirmed: false, number: release.number }
+  release.number == before.next_number
+    and after.next_number == release.number + 1
+    and every block: Block {
+      after.blocks.has(block)
+        == (block == Block { range: kept, status: :leased(tenant) }
+          or block == Block { range: release.range, status: :quarantined(held) }
+          or (before.blocks.has(block) and block.status != :leased(tenant)))
+    }
+}
+
+// The lease becomes `range`. The pool loses only quarantines that have ended, and takes no number.
+spec fn grows(before: Pool, after: Pool, tenant: Tenant, range: Range, now: Moment) -> Bool {
+  after.next_number == before.next_number and every block: Block {
+    after.blocks.has(block)
+      == (block == Block { range, status: :leased(tenant) }
+        or (before.blocks.has(block)
+          and block.status != :leased(tenant)
+          and not is_reusable(block, before.waiting_period, now)))
   }
 }

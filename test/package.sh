@@ -14,7 +14,7 @@ grep -q '^test ' src/readme.tests
 # This uses the types and calls that the README's example doesn't.
 cat > src/main.tests <<'STET'
 import json { Json }
-import host/subids { Block, Count, Entry, Finding, Id, Imported, Pool, Quarantine, Range, Refusal, Release, ReleaseNumber, Status, Tenant, Verdict, WaitingPeriod }
+import host/subids { Block, Count, Entry, Finding, Id, Imported, Pool, Quarantine, Range, Refusal, Release, ReleaseNumber, Resized, Room, Status, Tenant, Verdict, WaitingPeriod }
 
 data Stored { bounds: Range, blocks: List<Block>, next_number: ReleaseNumber }
 
@@ -44,6 +44,17 @@ test "a caller can store a pool its own way, and read it" {
   expect restored.release("web", now) fails Refusal.holds_nothing
   expect restored.release("db", now) == Release { range: db, number: 2 }
   expect restored.withdraw("web", Release { range: web, number: 1 }, now).number == 3
+}
+
+test "a caller can resize a lease" {
+  now = Moment.epoch()
+  var pool = Pool.new(Range { first: 100, last: 199 }, 1h)
+  _ = pool.allocate("web", 10, now)
+  release = Release { range: Range { first: 105, last: 109 }, number: 1 }
+  expect pool.resize("web", 5, now) == Resized { range: Range { first: 100, last: 104 }, release }
+
+  refusal = Refusal.cannot_grow(Room { largest_count: 5, fits_later: true })
+  expect pool.resize("web", 6, now) fails refusal
 }
 
 test "a caller can judge and import entries" {
