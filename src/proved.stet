@@ -9,6 +9,7 @@ import ./pools { Block, Entry, Pool, Quarantine, Release, Tenant }
 pub type Action =
   | reserve(Range)
   | allocate(Tenant, Count)
+  | resize(Tenant, Count)
   | release(Tenant)
   | confirm(Tenant, Release)
   | withdraw(Tenant, Release)
@@ -45,9 +46,9 @@ pub fn reserved_id_is_never_given(
   true
 }
 
-// A tenant keeps its range until that tenant is released.
+// A tenant keeps its range until that tenant is released or resized, whoever else is.
 pub fn lease_lasts(take pool: Pool, tenant: Tenant, later: [Request], id: Id) -> Bool {
-  require every request in later { request.action != :release(tenant) }
+  require every request in later { not changes_lease(request.action, tenant) }
 
   claim result
 
@@ -59,6 +60,63 @@ pub fn lease_lasts(take pool: Pool, tenant: Tenant, later: [Request], id: Id) ->
   }
 
   pool.range_of(tenant) == range
+}
+
+// However often a tenant is resized, its range begins where it did. It keeps each ID, and nobody
+// else is given it, until it's released or resized to a count that leaves that ID out.
+pub fn held_id_is_kept(take pool: Pool, tenant: Tenant, later: [Request], id: Id) -> Bool {
+  claim result
+
+  range = pool.range_of(tenant) else return true
+  if not range.has(id) { return true }
+  for request in later {
+    invariant holds(pool, tenant, range.first, id)
+
+    if gives_up(request.action, tenant, range.first, id) { break }
+    if gives_out(edit pool, request, id) { return false }
+  }
+
+  pool.range_of(tenant) is some(held) and held.first == range.first and held.has(id)
+}
+
+// A resize never changes another tenant's lease, or gives it one, even if it's refused.
+pub fn resize_leaves_others_alone(
+  take pool: Pool,
+  tenant: Tenant,
+  count: Count,
+  now: Moment,
+  other: Tenant,
+) -> Bool {
+  require other != tenant
+
+  claim result
+
+  theirs = pool.range_of(other)
+  _ = pool.resize(tenant, count, now) catch _ {}
+  pool.range_of(other) == theirs
+}
+
+// Nobody inherits an ID that a resize took out of a lease until that's confirmed, nor during the
+// waiting period. That goes for the same tenant too, if it grows again.
+pub fn given_up_id_is_never_given(
+  take pool: Pool,
+  tenant: Tenant,
+  count: Count,
+  now: Moment,
+  later: [Request],
+  id: Id,
+) -> Bool {
+  claim result
+
+  held = pool.range_of(tenant) else return true
+  resized = pool.resize(tenant, count, now) catch _ { return true }
+  if not held.has(id) or resized.range.has(id) { return true }
+
+  release = resized.release else return false
+  is_waiting = later.all(request => request.at < now + pool.waiting_period)
+  release.range.has(id)
+    and is_kept_until_confirmed(pool, tenant, release, now, later, id)
+    and (not is_waiting or is_kept_while_waiting(pool, tenant, release, now, later, id))
 }
 
 // Nobody inherits a released ID, however long they wait, unless that release is confirmed.
@@ -138,7 +196,7 @@ pub fn withdrawn_id_is_never_given(
     and (not is_waiting or is_kept_while_waiting(pool, tenant, release, released_at, later, id))
 }
 
-// No release or withdrawal is given the number of an earlier one, whatever became of its range.
+// No release, shrink or withdrawal is given an earlier one's number, whatever became of its range.
 pub fn number_is_never_given_twice(take pool: Pool, first: Request, later: [Request]) -> Bool {
   claim result
 
@@ -154,7 +212,7 @@ pub fn number_is_never_given_twice(take pool: Pool, first: Request, later: [Requ
   true
 }
 
-// After an import, nobody is given an ID of any entry, until the tenant that holds it is released.
+// After an import, nobody is given an ID of any entry, until the tenant that holds it gives it up.
 // From then on, it's a released ID like any other above.
 pub fn imported_id_is_never_given(
   take pool: Pool,
@@ -171,9 +229,13 @@ pub fn imported_id_is_never_given(
   _ = pool.import_entries(entries, now) catch _ { return true }
   is_held = pool.range_of(entry.tenant) == entry.range
   for request in later {
-    invariant if is_held { pools.is_leased(pool, entry) } else { pools.is_off_limits(pool, id) }
+    invariant if is_held {
+      holds(pool, entry.tenant, entry.range.first, id)
+    } else {
+      pools.is_off_limits(pool, id)
+    }
 
-    if is_held and request.action == :release(entry.tenant) { break }
+    if is_held and gives_up(request.action, entry.tenant, entry.range.first, id) { break }
     if gives_out(edit pool, request, id) { return false }
   }
 
@@ -253,6 +315,23 @@ spec fn released(tenant: Tenant, release: Release, at: Moment, is_confirmed: Boo
   Block { range: release.range, status: :quarantined(held) }
 }
 
+// The tenant's lease begins at `first`, and has this ID.
+spec fn holds(pool: Pool, tenant: Tenant, first: Id, id: Id) -> Bool {
+  any block in pool.blocks {
+    block.status == :leased(tenant) and block.range.first == first and block.range.has(id)
+  }
+}
+
+fn changes_lease(action: Action, tenant: Tenant) -> Bool {
+  action is :release(named) | :resize(named, _) and named == tenant
+}
+
+// Whether an action asks to take this ID out of a tenant's lease, which begins at `first`.
+fn gives_up(action: Action, tenant: Tenant, first: Id, id: Id) -> Bool {
+  action == :release(tenant)
+    or (action is :resize(named, count) and named == tenant and id >= first + count)
+}
+
 // Makes a request, and returns true if it gave this ID to a tenant.
 fn gives_out(edit pool: Pool, request: Request, id: Id) -> Bool {
   claim if result {
@@ -275,8 +354,14 @@ fn make(edit pool: Pool, request: Request) -> Given {
   claim every block in old pool.blocks {
     match block.status {
       :reserved => pool.blocks.has(block)
-      :leased(tenant) => pool.blocks.has(block) or request.action == :release(tenant)
+      :leased(tenant) => pool.blocks.has(block) or changes_lease(request.action, tenant)
       :quarantined(_) => true
+    }
+  }
+
+  claim every tenant: Tenant, first: Id, id: Id {
+    if holds(old pool, tenant, first, id) and not gives_up(request.action, tenant, first, id) {
+      holds(pool, tenant, first, id)
     }
   }
 
@@ -285,6 +370,14 @@ fn make(edit pool: Pool, request: Request) -> Given {
   {
     match request.action {
       :allocate(tenant, count) => return :leased([pool.allocate(tenant, count, request.at)])
+      :resize(tenant, count) => {
+        held = pool.range_of(tenant)
+        resized = pool.resize(tenant, count, request.at)
+        if resized.release is some(release) { return :numbered(release) }
+        if held is some(range) and range.last < resized.range.last {
+          return :leased([Range { first: range.last + 1, last: resized.range.last }])
+        }
+      }
       :reserve(range) => pool.reserve(range, request.at)
       :release(tenant) => return :numbered(pool.release(tenant, request.at))
       :confirm(tenant, release) => pool.confirm(tenant, release)
