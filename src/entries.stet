@@ -149,6 +149,7 @@ pub fn Pool.import_entries(edit self, entries: [Entry], now: Moment) -> Imported
     if is_off_limits(old self, id) { is_off_limits(self, id) }
   }
 
+  // The proof is quicker and steadier with that said of each entry too.
   prove every entry in entries {
     if verdict_for(old self, entries, entry, now) is :ignored {
       is_all_off_limits(self, entry.range)

@@ -364,11 +364,6 @@ fn Pool.grow(edit self, held: Range, tenant: Tenant, count: Count, now: Moment) 
     if extension(held, larger) is some(added) {
       is_free(self, added, now) == (larger <= largest_count)
     }
-  } by {
-    if extension(held, larger) is some(added) {
-      prove is_free(self, added, now)
-        == is_clear(Range { first: held.first, last: added.last }, @bounds, others)
-    }
   }
 
   if count > largest_count {
