@@ -38,19 +38,48 @@ If you find leftover files after you've confirmed, `withdraw TENANT RANGE NUMBER
 | Exit code | Meaning |
 |-|-|
 | 0 | It's done, and saved. |
-| 1 | It was refused, as when a tenant already holds a range, or an import has a conflict. |
+| 1 | It was refused, as when a tenant already holds a range, a lease has no room to grow, or an import has a conflict. |
 | 2 | The command line is wrong, `allocate` was given a name that begins with `#`, `init` would have left ID 0 free, or the subuid file is malformed or can't be read. |
-| 3 | No gap is large enough, and quarantined space wouldn't make it fit. |
-| 4 | No gap is large enough, but quarantined space would make it fit. |
+| 3 | No gap is large enough to allocate, and quarantined space wouldn't make it fit. |
+| 4 | No gap is large enough to allocate, but quarantined space would make it fit. |
 | 5 | The state file is missing, damaged, hard-linked or can't be written or synced, or `init` found one there. |
 | 6 | It's done and saved, but the output was lost. |
 | 7 | `check` printed differences. |
 
 Codes 1 to 4 and 7 mean that nothing changed. After a crash or a failing disk, `list` shows whether the change was made. Commands that change the same file take turns. With all 32-bit IDs leased in ranges of 65,536, the file has 7 MB and a command takes under a tenth of a second.
 
-The host's clock is trusted. If it's behind at a release, the wait is shortened by that much once it's corrected, and may be over at once. If it's ahead while anything is allocated or reserved, a confirmed range can leave quarantine early, and for good. A confirmation is needed whatever the clock says.
+The host's clock is trusted. If it's behind at a release, the wait is shortened by that much once it's corrected, and may be over at once. If it's ahead while anything is allocated, grown or reserved, a confirmed range can leave quarantine early, and for good. A confirmation is needed whatever the clock says.
 
 A pool isn't tied to one file, so it's up to you to keep it in one. Symbolic links to it are fine. A file with a second hard link can be listed but not changed, since a save would leave the old pool under the other name, and both would give out the same IDs. Remove the other link to go on (`find DIR -samefile FILE` finds it). A copy of the file can't be noticed, and nor can a link that's made while a change is being saved, so never use a copy or an old backup, which would give out the same IDs and release numbers again.
+
+## Resizing a lease
+
+`resize TENANT COUNT` keeps a tenant's first ID, so its files keep their owners, and gives it exactly COUNT IDs. It prints the lease's new line. The same COUNT changes nothing, so a script can retry.
+
+```console
+$ subids -s sizes.json init 100000-999999 --wait 7d --reserve 300000-300999
+$ subids -s sizes.json allocate web 65536
+web:100000:65536
+$ subids -s sizes.json resize web 131072
+web:100000:131072
+$ subids -s sizes.json resize web 262144
+subids: there's room for at most 200000, and quarantined space wouldn't make it fit
+$ subids -s sizes.json resize web 1000
+web:100000:1000
+$ subids -s sizes.json list
+100000-100999 1000 leased web
+101000-231071 130072 quarantined web unconfirmed wait-ends=2027-01-13T09:00:00.000Z release=1
+231072-299999 68928 free
+300000-300999 1000 reserved
+301000-999999 699000 free
+$ subids -s sizes.json confirm web 101000-231071 1
+```
+
+A lease grows only if `list` shows all of the IDs that it would add as free. It never moves to another gap. Otherwise it's refused with exit 1, and the message gives the largest COUNT that would have worked.
+
+A smaller COUNT releases the lease's highest IDs. They may still own files, so **they go into quarantine**, with the next release number, and `list` shows the range and number to confirm. Until that quarantine has ended, even the same tenant can't grow back into them.
+
+**After a resize, update the tenant's line in the host's subuid file** to the one that was printed. `check` shows the difference until you do. After a shrink, do that and restart the container before you confirm, since it can make files with its old IDs until then.
 
 ## Taking over a host
 
@@ -145,7 +174,7 @@ test "a released range is reused after its quarantine" {
 }
 ```
 
-`pool.withdraw(tenant, release, now)` returns the `Release` to confirm in place of the old one. A call that's refused fails with a `Refusal`. `reserve` and `allocate` take time in proportion to the number of ranges in the pool, so pass a long list of reservations to `Pool.new`. `range_of`, `blocks_in_force` and `free_ranges` read a pool. To store one, save its four fields, with each quarantine's `number`, and pass them to `Pool.restore`. For a pool that was stored before releases were numbered, pass 1 as `next_number`. Check a name or a number from outside with `Tenant.of`, `Count.of` or `ReleaseNumber.of`, since passing a bad one panics.
+`pool.withdraw(tenant, release, now)` returns the `Release` to confirm in place of the old one. `pool.resize(tenant, count, now)` returns a `Resized { range, release }`, whose `release` is the one to confirm if the lease shrank, and otherwise none. A call that's refused fails with a `Refusal`, which is `:cannot_grow(Room { largest_count, fits_later })` for a lease with no room. `reserve`, `allocate` and `resize` take time in proportion to the number of ranges in the pool, so pass a long list of reservations to `Pool.new`. `range_of`, `blocks_in_force` and `free_ranges` read a pool. To store one, save its four fields, with each quarantine's `number`, and pass them to `Pool.restore`. For a pool that was stored before releases were numbered, pass 1 as `next_number`. Check a name or a number from outside with `Tenant.of`, `Count.of` or `ReleaseNumber.of`, since passing a bad one panics.
 
 An `Entry { tenant, range }` is one line of a subuid file, and prints as one. `pool.verdicts(entries, now)` returns a `Finding { entry, verdict }` for each, skipping exact repeats. `pool.import_entries(entries, now)` returns the counts as an `Imported`, or fails with `:conflict(finding)` for the first conflict. `pool.leases()` returns the leases as entries, and `pool.missing_from(entries)` those that aren't among the given ones.
 
@@ -156,16 +185,19 @@ subids.stet lists the library's types, src/pools.stet is the allocator, and src/
 Of the library, for every pool, every series of requests and whatever times are passed in:
 
 - A leased or quarantined range is inside the pool, and overlaps no reservation and no other such range.
-- `allocate` gives a tenant exactly as many IDs as it asked for, in the lowest range that fits. A tenant keeps its IDs until it's released. A reserved ID is never given out.
+- `allocate` gives a tenant exactly as many IDs as it asked for, in the lowest range that fits. A tenant keeps each ID until it's released, or resized to a count that leaves that ID out. A reserved ID is never given out.
+- After a resize, the range begins where it did and has exactly as many IDs as were asked for. No other tenant's lease changes, and the same count changes nothing at all.
+- A lease grows exactly if all of the added IDs are free. A refusal gives the largest count that would have worked, and says truly whether quarantined space would have made it fit.
+- A shrink is refused only if the pool has used all its release numbers. It releases exactly the IDs that it gives up, and the rules below for a released ID apply to them.
 - A released ID isn't given out or reserved until that release has been confirmed and the whole waiting period has passed, going by those times.
 - A confirmation is accepted exactly if its tenant, range and number are all those of one quarantine, and changes no other. Confirming an earlier release never clears a later one.
-- Each release or withdrawal takes the next number, and nothing else takes one. No number is given out twice, even after its range has been reused. A restored pool has the numbers that it was given.
+- Each release, shrink or withdrawal takes the next number, and nothing else takes one. No number is given out twice, even after its range has been reused. A restored pool has the numbers that it was given.
 - After a withdrawal, nobody is given the IDs until the new number has been confirmed and the wait from their release is over. A withdrawal is refused only if it names no unfinished quarantine, or the pool has used all 2^56 - 1 numbers.
-- A tenant that holds nothing is refused only if no gap is large enough, counting ranges whose quarantine has ended. The refusal says truly whether quarantined space would have made it fit.
+- A tenant that holds nothing is refused an allocation only if no gap is large enough, counting ranges whose quarantine has ended. The refusal says truly whether quarantined space would have made it fit.
 - A refused request leaves the pool as it was, and gives the right reason. `already_holds` names the range that the tenant holds, and `in_use` names the lowest lease or unfinished quarantine that the reservation overlaps.
 - Each entry gets the verdict that the table above gives it, once, in the order that they were given.
 - An import is refused exactly if an entry is a conflict, and then names the first and changes nothing. Otherwise it leases each `new` entry exactly its IDs, adds nothing else, keeps every lease, reservation and unfinished quarantine, and returns the right counts.
-- After an import, no ID of any entry is given out until the tenant that holds it is released, and then the rules for a released ID apply. An ignored entry's IDs are never given out.
+- After an import, no ID of any entry is given out until the tenant that holds it is released or shrinks to leave it out, and then the rules for a released ID apply. An ignored entry's IDs are never given out.
 - `leases` returns every lease and nothing else, lowest first, and `missing_from` just those that aren't among the entries.
 
 Of the state file:
@@ -178,7 +210,7 @@ Of the state file:
 Of the command, once its arguments have been parsed:
 
 - `init` saves a pool with just the bounds, period and reservations that it was given, and never one in which ID 0 is free. Any other change saves just what the library makes of the pool that it read, at a time that it took from the clock after reading it. `list`, `check`, `export` and a refused command save nothing.
-- A change prints nothing on standard output, and doesn't exit with 0, until its save has succeeded. `allocate` prints the range that the tenant has in the saved pool, and `release` prints the range that it held. The range and number that `release` or `withdraw` prints are those of an unconfirmed quarantine of that tenant's in the saved pool.
+- A change prints nothing on standard output, and doesn't exit with 0, until its save has succeeded. `allocate` and `resize` print the range that the tenant has in the saved pool, and `release` prints the range that it held. The range and number that `release` or `withdraw` prints are those of an unconfirmed quarantine of that tenant's in the saved pool.
 - Codes 1, 3 and 4 are the library's own refusal of that request, with 3 and 4 as in the table, or else `export` found that the tenant holds nothing. Code 6 means that the command succeeded. Code 7 means that `check` printed something, and 2 that the subuid file was refused before any change was begun.
 - `import` and `check` do nothing to FILE but read it. Each of its lines that isn't empty or a comment is passed to the library as an entry, or else the command stops. Parsing one line is only tested. `import` prints the library's counts, and the line that it names for a conflict has that entry.
 - `check` has nothing to print exactly if every lease is in the file, and importing the file into that pool would succeed and add nothing. It exits with 0 only then.
@@ -195,7 +227,7 @@ No index or sum in the library or the command can go out of range.
 - That a state file from before releases were numbered opens with the right numbers, and that `init` exits with 2 when it would leave ID 0 free.
 - That a kill, a power loss or a failing disk leaves the old state or the new one, and that what `list`, a refusal or a repeated command reports after a kill survives a power loss. These run on a simulated disk.
 - That commands that run at once lose nothing, and that the time spent waiting for another one doesn't count toward a quarantine.
-- Which names a tenant may have, and that a repeated reservation is kept once.
+- Which names a tenant may have, that `allocate` refuses one that begins with `#`, and that a repeated reservation is kept once.
 - That every command is quick on a full pool and with 65,000 entries, and that another project can add the library and run the example above.
 
 Names, IDs, counts and release numbers are checked at run time, as they're read from the command line or a file.
