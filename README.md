@@ -48,7 +48,7 @@ If you find leftover files after you've confirmed, `withdraw TENANT RANGE NUMBER
 
 Codes 1 to 4 and 7 mean that nothing changed. After a crash or a failing disk, `list` shows whether the change was made. Commands that change the same file take turns. With all 32-bit IDs leased in ranges of 65,536, the file has 7 MB and a command takes under a tenth of a second.
 
-The host's clock is trusted. If it's behind at a release, the wait is shortened by that much once it's corrected, and may be over at once. If it's ahead while anything is allocated, grown or reserved, a confirmed range can leave quarantine early, and for good. A confirmation is needed whatever the clock says.
+The host's clock is trusted. If it's behind at a release, the wait is shortened by that much once it's corrected, and may be over at once. If it's ahead while anything is allocated, imported, grown or reserved, a confirmed range can leave quarantine early, and for good. A confirmation is needed whatever the clock says.
 
 A pool isn't tied to one file, so it's up to you to keep it in one. Symbolic links to it are fine. A file with a second hard link can be listed but not changed, since a save would leave the old pool under the other name, and both would give out the same IDs. Remove the other link to go on (`find DIR -samefile FILE` finds it). A copy of the file can't be noticed, and nor can a link that's made while a change is being saved, so never use a copy or an old backup, which would give out the same IDs and release numbers again.
 
@@ -182,47 +182,75 @@ subids.stet lists the library's types, src/pools.stet is the allocator, and src/
 
 ## What's proved
 
-Of the library, for every pool, every series of requests and whatever times are passed in:
+### The library
 
-- A leased or quarantined range is inside the pool, and overlaps no reservation and no other such range.
-- `allocate` gives a tenant exactly as many IDs as it asked for, in the lowest range that fits. A tenant keeps each ID until it's released, or resized to a count that leaves that ID out. A reserved ID is never given out.
+These hold for every pool and every series of requests, going by the times that are passed in.
+
+Leases:
+
+- A leased or quarantined range is inside the pool. It overlaps no reservation, and no other lease or quarantine. A reserved ID is never given out.
+- `allocate` gives a tenant exactly as many IDs as it asked for, in the lowest range that fits.
+- A tenant that holds nothing is refused only if no gap is large enough. The refusal says truly whether quarantined space would have made it fit.
+- A tenant keeps each ID until it's released, or a shrink gives that ID up.
+- A refused request leaves the pool as it was, and gives the right reason. `already_holds` names the tenant's range, and `in_use` names the lowest lease or unfinished quarantine in a reservation's way.
+- `leases` returns every lease and nothing else, lowest first. `missing_from` returns just those that aren't among the entries.
+
+Resizing:
+
 - After a resize, the range begins where it did and has exactly as many IDs as were asked for. No other tenant's lease changes, and the same count changes nothing at all.
-- A lease grows exactly if all of the added IDs are free. A refusal gives the largest count that would have worked, and says truly whether quarantined space would have made it fit.
-- A shrink is refused only if the pool has used all its release numbers. It releases exactly the IDs that it gives up, and the rules below for a released ID apply to them.
-- A released ID isn't given out or reserved until that release has been confirmed and the whole waiting period has passed, going by those times.
-- A confirmation is accepted exactly if its tenant, range and number are all those of one quarantine, and changes no other. Confirming an earlier release never clears a later one.
-- Each release, shrink or withdrawal takes the next number, and nothing else takes one. No number is given out twice, even after its range has been reused. A restored pool has the numbers that it was given.
-- After a withdrawal, nobody is given the IDs until the new number has been confirmed and the wait from their release is over. A withdrawal is refused only if it names no unfinished quarantine, or the pool has used all 2^56 - 1 numbers.
-- A tenant that holds nothing is refused an allocation only if no gap is large enough, counting ranges whose quarantine has ended. The refusal says truly whether quarantined space would have made it fit.
-- A refused request leaves the pool as it was, and gives the right reason. `already_holds` names the range that the tenant holds, and `in_use` names the lowest lease or unfinished quarantine that the reservation overlaps.
-- Each entry gets the verdict that the table above gives it, once, in the order that they were given.
-- An import is refused exactly if an entry is a conflict, and then names the first and changes nothing. Otherwise it leases each `new` entry exactly its IDs, adds nothing else, keeps every lease, reservation and unfinished quarantine, and returns the right counts.
-- After an import, no ID of any entry is given out until the tenant that holds it is released or shrinks to leave it out, and then the rules for a released ID apply. An ignored entry's IDs are never given out.
-- `leases` returns every lease and nothing else, lowest first, and `missing_from` just those that aren't among the entries.
+- A lease grows if all of the added IDs are free, and only then. A refusal gives the largest count that would have worked, and says truly whether quarantined space would have made it fit.
+- A shrink releases exactly the IDs that it gives up, so the rules of quarantine apply to them.
 
-Of the state file:
+Quarantine:
+
+- A released ID isn't given out or reserved until that release has been confirmed and the whole waiting period has passed.
+- A confirmation is accepted if its tenant, range and number all match one quarantine, and only then. It changes no other, so confirming an earlier release never clears a later one.
+- After a withdrawal, nobody is given the IDs until the new number has been confirmed and the original wait is over.
+- Each release, shrink or withdrawal takes the next number, and nothing else takes one. No number is given out twice, even after its range has been reused. `Pool.restore` keeps the numbers that it's given.
+- A lease can always be released or shrunk, and an unfinished quarantine's confirmation withdrawn, until the pool has used all 2^56 - 1 numbers.
+
+Importing:
+
+- Each entry gets its verdict from the table above, once, in the order given.
+- If any entry is a conflict, the import is refused, names the first conflict and changes nothing.
+- Otherwise it leases each `new` entry exactly its IDs, adds nothing else, and returns the right counts. Every lease, reservation and unfinished quarantine is kept.
+- After an import, each `new` or `present` entry is an ordinary lease under the rules above. An `ignored` entry's IDs are never given out.
+
+### The state file
 
 - The JSON that's written for a pool reads back as the same pool.
-- A pool that's read has exactly the fields that were parsed from its file, and is refused unless the first rule above holds. A file that's missing or can't be parsed is never taken for a pool.
-- No change is saved unless the file was seen, during that change's turn, to have no second hard link.
-- The file's folder is synced after the file has been looked at, and before `list`, a refusal or an `init` that finds it there reports on it.
+- A pool that's read has just what was parsed from its file. A file is refused if it's missing, can't be parsed, or has a lease or quarantine that leaves the pool or overlaps another range.
+- Before a change is saved, the file is checked to have no second hard link.
+- `list`, a refusal and an `init` that finds a file all sync its folder before they report on it, in case a killed command didn't.
 
-Of the command, once its arguments have been parsed:
+### The command
 
-- `init` saves a pool with just the bounds, period and reservations that it was given, and never one in which ID 0 is free. Any other change saves just what the library makes of the pool that it read, at a time that it took from the clock after reading it. `list`, `check`, `export` and a refused command save nothing.
-- A change prints nothing on standard output, and doesn't exit with 0, until its save has succeeded. `allocate` and `resize` print the range that the tenant has in the saved pool, and `release` prints the range that it held. The range and number that `release` or `withdraw` prints are those of an unconfirmed quarantine of that tenant's in the saved pool.
-- Codes 1, 3 and 4 are the library's own refusal of that request, with 3 and 4 as in the table, or else `export` found that the tenant holds nothing. Code 6 means that the command succeeded. Code 7 means that `check` printed something, and 2 that the subuid file was refused before any change was begun.
-- `import` and `check` do nothing to FILE but read it. Each of its lines that isn't empty or a comment is passed to the library as an entry, or else the command stops. Parsing one line is only tested. `import` prints the library's counts, and the line that it names for a conflict has that entry.
-- `check` has nothing to print exactly if every lease is in the file, and importing the file into that pool would succeed and add nothing. It exits with 0 only then.
-- `list` has a line for each reservation, lease and unfinished quarantine, lowest first. Its free ranges are exactly what could be allocated. No ID of the pool is left out, and only reservations overlap.
+These hold once the arguments have been parsed. A wrong command line exits with 2, and `--help` with 0, before any of this.
+
+- `init` saves a pool with just the bounds, period and reservations that it was given, and never one in which ID 0 is free.
+- Any other change reads the pool, then reads the clock, and saves just what the library makes of the request. `list`, `check`, `export` and a refused command save nothing.
+- A change prints nothing on standard output, and doesn't exit with 0, until its save has succeeded.
+- `allocate` and `resize` print the range that the tenant has in the saved pool. `release` prints the range that it held. The range and number from `release` or `withdraw` name that tenant's unconfirmed quarantine in the saved pool.
+- Exit 1, 3 or 4 means that the library refused the request, or that `export` named a tenant with no range. 3 and 4 are as in the table.
+- Exit 2 means that the subuid file was refused before any change began, 6 that only the output was lost, and 7 that `check` printed something.
+- `import` and `check` only read the subuid file, and drop none of its entries. If a line isn't an entry, a comment or empty, they stop.
+- `import` prints the library's counts. For a conflict, it names a line that has that entry.
+- `check` finds no difference if every lease is in the file and an import would succeed and add nothing, and only then. It never exits with 0 otherwise.
+- `list` has a line for each reservation, lease, unfinished quarantine and free range, lowest first. The free ranges are exactly what could be allocated. No ID of the pool is left out, and only reservations overlap.
 
 No index or sum in the library or the command can go out of range.
 
-**Where the proofs stop.** They end at calls to Stet's standard library, and trust it to parse the arguments, to read the clock, and to save the bytes that it's given, all or nothing and one command at a time. They don't say that the file can be read or saved, so a command that always exited with 5 would satisfy them.
+### Where the proofs stop
+
+- **Some of what's printed is only tested.** For `list`, it's proved which ranges get a line, but not what the line says, such as its status or release number. For `check`, it's proved whether it prints anything, but not which lines. Nothing is proved of the lines from `export`, or of the words of a message, such as `at most N`.
+- **Reading a name and a range from a line of a subuid file is only tested.**
+- **They're about one pool.** A copy, a backup or a hand-edited file can give out the same IDs and numbers again. So can `Pool.restore`, if it's given old fields.
+- **They trust Stet's standard library** to parse the arguments, read the clock, and read and sync files. They trust it to save all or nothing, one command at a time.
+- **They don't say that a command succeeds.** One that could never read or save its file, and always exited with 5, would satisfy them.
 
 ## What's only tested
 
-- That a valid command succeeds, how its arguments are parsed, and the wording of its messages and of the lines that `list`, `check` and `export` print, and their order in the last two. Generated requests are run through the library and through the command, and every answer and listing is compared with a model that tracks every ID.
+- That a valid command succeeds, how its arguments are parsed, the words of its messages, and the printed lines named above. Generated requests are run through the library and through the command, and every answer and listing is compared with a model that tracks every ID.
 - Which lines of a subuid file are valid and what they mean, that the message names the first bad line, and that a repeated conflict is named by its first line.
 - That a state file from before releases were numbered opens with the right numbers, and that `init` exits with 2 when it would leave ID 0 free.
 - That a kill, a power loss or a failing disk leaves the old state or the new one, and that what `list`, a refusal or a repeated command reports after a kill survives a power loss. These run on a simulated disk.
