@@ -382,6 +382,18 @@ test "a subuid file that's malformed or can't be read exits with 2" with scenari
   })
 }
 
+test "a subuid file that ends in the middle of a line exits with 2" with scenarios {
+  command = each("import", "check")
+  last_line = each("bob:300:65", "bob:165536:655", "bob:16", "db:110:20", "# the end")
+  with_pool(() => {
+    before = scenarios.read_file("pool.json")
+    scenarios.write_file("cut", "db:110:20\n{last_line}")
+    expect subids("{command} cut")
+      == failed(2, "line 2 may be cut short: the final newline is missing")
+    expect scenarios.read_file("pool.json") == before
+  })
+}
+
 fn saved_release_time(block: Int) -> Moment {
   saved = json.parse(scenarios.read_file("pool.json") else panic("there's no state file"))
   saved.at("blocks").item(block).at("status").at("quarantined").at("released_at").decode<Moment>()
