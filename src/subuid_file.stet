@@ -25,6 +25,11 @@ pub fn read(path: Path) -> List<Line> fails BadFile {
     last io.read(path) returned contents and result == parse(contents)
   }
 
+  // A file that ends in the middle of a line is never accepted.
+  claim if succeeds {
+    last io.read(path) returned contents and (contents.is_empty() or contents.last() == '\n')
+  }
+
   contents = io.read(path) catch error { fail :unreadable(error) }
   parse(contents)
 }

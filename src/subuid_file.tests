@@ -1,4 +1,4 @@
-import ./helpers { span }
+import ./helpers { as_lines, span }
 
 test "comments and empty lines are skipped, but counted" {
   ending = each("", "\n", "\n\n#")
@@ -55,3 +55,17 @@ test "an entry has to be UTF-8, and a comment doesn't" {
 }
 
 test "an entry reads back from its text" (entry: Entry) { expect parse_entry("{entry}") == entry }
+
+type FewEntries = List<Entry> where it.size <= 4
+
+test "wherever a file is cut, it's refused or gives whole entries" (whole: FewEntries) {
+  contents = as_lines(whole.flat_map(entry => ["# {entry.tenant}", "{entry}"])).into_bytes()
+  for size in 1..=contents.size {
+    kept = contents[..size]
+    if kept.last() == '\n' {
+      expect entries(parse(kept)) == whole[..kept.count(byte => byte == '\n') / 2]
+    } else {
+      expect parse(kept) fails _
+    }
+  }
+}
