@@ -18,6 +18,7 @@
 12. No command writes to the subuid file that it's given.
 13. After a resize, my range begins where it did, and has exactly as many IDs as I asked for.
 14. A resize never changes another tenant's lease.
+15. No command accepts a subuid file that ends in the middle of a line.
 
 ## Other rules
 - IDs run from 0 to 4294967294.
@@ -38,7 +39,7 @@
 - The waiting period runs from the release, and time spent waiting for the state file doesn't count. The host's clock is trusted. Setting it back makes the wait longer, and setting it forward makes it shorter, as does correcting a clock that was behind at the release.
 - A pool isn't tied to one file. A copy of the state file is a second pool, which gives out the same IDs and release numbers.
 - "Quarantined space would make it fit" means that one unbroken gap would be large enough if every quarantine ended, confirmed or not. For a resize, that's the gap straight after the lease.
-- In a subuid file, only a line feed ends a line, and the last one is optional. So an entry that ends in CR LF is malformed, as is a line of spaces. An entry has to be UTF-8, and a comment doesn't.
-- A subuid file that can't be read or has a malformed line is exit 2, whatever is wrong with the state file. The message names the first such line, counting all lines from 1.
+- In a subuid file, only a line feed ends a line. So an entry that ends in CR LF is malformed, as is a line of spaces. An entry has to be UTF-8, and a comment doesn't.
+- A subuid file that can't be read or has a malformed line is exit 2, whatever is wrong with the state file. The message names the first such line, counting all lines from 1. If that line has no line feed, it says that the final newline is missing, whatever else is wrong with the line.
 - Rule 11 is about the pool, and not its file. `check` can exit with 0 on a state file that's hard-linked or read-only, where `import` exits with 5. If `check` finds differences and its output is lost, it exits with 6.
 - A file of 65,000 entries takes about a second at most, in any order and on any pool of that size.

@@ -133,9 +133,11 @@ bob:165536:65536
 web:362144:65536
 ```
 
-**Don't replace the host's file with what `export` prints.** It leaves out the ignored entries, so here lxd and root would lose their range, and bob his second. And before you append to the file, see that it ends with a newline.
+**Don't replace the host's file with what `export` prints.** It leaves out the ignored entries, so here lxd and root would lose their range, and bob his second.
 
 Remove a released tenant's line before you confirm. Once the quarantine has ended, that line is `new`, and an import would lease it again.
+
+A file that isn't empty has to end with a newline, even after a comment. Otherwise it may have been cut short, so it's refused with exit 2. **A file that's cut between two lines can't be noticed.**
 
 In the file, empty lines and lines that begin with `#` are skipped, and so is an entry that repeats an earlier one exactly. (So `allocate` refuses a name that begins with `#`. A tenant that already has one works with every other command, but is always `missing`.) Every other line is `NAME:FIRST:COUNT`. The name is a tenant's, and the numbers are decimal with no leading zeros, which other tools would read as octal. COUNT is at least 1, and the last ID is at most 4294967294. Each entry gets the first verdict that fits:
 

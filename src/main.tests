@@ -239,6 +239,7 @@ test "a host's file is taken over, and its IDs aren't given out again" with scen
 
     lxd:100000:65536
     bob:296608:65536
+
     """
   scenarios.run(main, autostart: false, () => {
     scenarios.write_file("pool.json", pool)
@@ -319,7 +320,7 @@ test "check prints the conflicts and new entries, and then the missing leases" w
 
 test "check is silent while the file agrees, and notices a line that's left in" with scenarios {
   with_pool(() => {
-    scenarios.write_file("subuid", "root:1:1\ndb:110:20\ndb:100:10\ndb:110:20")
+    scenarios.write_file("subuid", "root:1:1\ndb:110:20\ndb:100:10\ndb:110:20\n")
     expect subids("check subuid") == printed("")
     expect subids("release db").exit_code == 0
     expect subids("check subuid") == differs(["quarantined db:110:20"])

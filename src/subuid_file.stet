@@ -7,13 +7,14 @@ import ./pools { Entry, Tenant }
 // Lines are counted from 1, including those that are skipped.
 pub data Line { number: Int, entry: Entry }
 
-pub type BadFile = unreadable(io.Error) | malformed(line_number: Int)
+pub type BadFile = unreadable(io.Error) | malformed(line_number: Int) | cut_short(line_number: Int)
 
 pub BadFile is Shown {
   fn text(self) -> Text {
     match self {
       :unreadable(error) => "{error}"
       :malformed(line_number) => "line {line_number} isn't a valid NAME:FIRST:COUNT"
+      :cut_short(line_number) => "line {line_number} may be cut short: the final newline is missing"
     }
   }
 }
@@ -46,8 +47,10 @@ fn parse(contents: [u8]) -> List<Line> fails BadFile {
   // No line is dropped or made up.
   claim if succeeds { has_entries_of(result, texts) }
 
+  parts = contents.split('\n').list()
   var lines = List<Line>()
-  for at, text in contents.split('\n').list() {
+  for at, text in parts {
+    if at == parts.size - 1 and not text.is_empty() { fail :cut_short(at + 1) }
     if text.is_empty() or text.starts_with("#") { continue }
     entry = parse_entry(text) else fail :malformed(at + 1)
     lines.push(Line { number: at + 1, entry })

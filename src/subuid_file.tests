@@ -1,14 +1,14 @@
 import ./helpers { as_lines, span }
 
 test "comments and empty lines are skipped, but counted" {
-  ending = each("", "\n", "\n\n#")
+  ending = each("\n", "\n\n", "\n\n#\n")
   expect parse("# made by useradd\nroot:0:1\n\n#bob:5:5\ncafé:100000:65536{ending}") == [
     Line { number: 2, entry: Entry { tenant: "root", range: span(0, 0) } },
     Line { number: 5, entry: Entry { tenant: "café", range: span(100_000, 165_535) } },
   ]
 }
 
-test "a file may have no entries" { expect parse(each("", "\n", "# nothing")) == [] }
+test "a file may have no entries" { expect parse(each("", "\n", "# nothing\n")) == [] }
 
 test "an entry may end at the last ID" {
   expect parse_entry("a:0:4294967295")?.range == span(0, ids.max_id)
@@ -46,12 +46,13 @@ test "the first malformed line is named" {
     "a:2:9223372036854775807",
     "a:18446744073709551617:1",
   )
-  expect parse("b:1:1\n\n{line}\nc\n") fails :malformed(3)
+  expect parse("b:1:1\n\n{line}\n{each("c\n", "c", "")}") fails :malformed(3)
+  expect parse("b:1:1\n\n{line}") fails :cut_short(3)
 }
 
 test "an entry has to be UTF-8, and a comment doesn't" {
   latin1: List<u8> = [0xe9]
-  expect parse(concat(["# caf", latin1, "\ncaf", latin1, ":1:1"])) fails :malformed(2)
+  expect parse(concat(["# caf", latin1, "\ncaf", latin1, ":1:1\n"])) fails :malformed(2)
 }
 
 test "an entry reads back from its text" (entry: Entry) { expect parse_entry("{entry}") == entry }
@@ -62,10 +63,12 @@ test "wherever a file is cut, it's refused or gives whole entries" (whole: FewEn
   contents = as_lines(whole.flat_map(entry => ["# {entry.tenant}", "{entry}"])).into_bytes()
   for size in 1..=contents.size {
     kept = contents[..size]
+    whole_lines = kept.count(byte => byte == '\n')
     if kept.last() == '\n' {
-      expect entries(parse(kept)) == whole[..kept.count(byte => byte == '\n') / 2]
+      expect entries(parse(kept))
+        == whole[..whole_lines / 2].filter(entry => not entry.tenant.starts_with("#"))
     } else {
-      expect parse(kept) fails _
+      expect parse(kept) fails :cut_short(whole_lines + 1)
     }
   }
 }
