@@ -529,6 +529,22 @@ test "a wrong command line exits with 2" with scenarios {
   with_pool(() => { expect subids(command).exit_code == 2 })
 }
 
+test "an option that's given twice exits with 2, and no file is made or changed" with scenarios {
+  (option, arguments) = each(
+    ("--wait", "-s new.json init 100000-999999 --wait 7d --wait 0s"),
+    ("--wait", "-s new.json init --wait=7d 100000-999999 --wait 7d"),
+    ("--state", "-s pool.json -s new.json init 1-9 --wait 7d"),
+    ("--state", "-s new.json --state=pool.json release db"),
+    ("--state", "-s new.json release db -s pool.json"),
+    ("--state", "release db -spool.json -spool.json"),
+  )
+  with_pool(() => {
+    before = scenarios.read_file("pool.json")
+    expect run_command(arguments) == failed(2, "{option} was given twice (see --help)")
+    expect scenarios.read_file("pool.json") == before and scenarios.read_file("new.json") is none
+  })
+}
+
 test "a release number that's missing, or isn't a whole number from 0 up, exits with 2"
     with scenarios {
   (command, number) = (each("confirm", "withdraw"), each("", "-1", "1.0", "one", "''"))
