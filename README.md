@@ -29,7 +29,7 @@ $ subids -s pool.json allocate mail 100000
 mail:166536:100000
 ```
 
-A range is written FIRST-LAST, and includes both ends. A real pool would wait longer, as in `--wait 7d`. `init` refuses a pool that includes ID 0, which is root's, unless one of its reservations does too. `reserve FIRST-LAST` adds a reservation later. `allocate` takes the lowest gap that fits, and prints a line in the form of /etc/subuid. The command never edits that file, reads it only for `import` and `check` (see below), and doesn't look for leftover files.
+A range is written FIRST-LAST, and includes both ends. A real pool would wait longer, as in `--wait 7d`. `init` refuses a pool that includes ID 0, which is root's, unless one of its reservations does too. `reserve FIRST-LAST` adds a reservation later. `--reserve` may be repeated, but giving any other option's value twice is exit 2, even if it's the same value. `allocate` takes the lowest gap that fits, and prints a line in the form of /etc/subuid. The command never edits that file, reads it only for `import` and `check` (see below), and doesn't look for leftover files.
 
 Each release takes the pool's next **release number**: 1, 2, 3 and so on, across all tenants. `release` prints it after the range, `list` shows it, and `confirm TENANT RANGE NUMBER` has to name it. So a `confirm` that's queued or retried can't count for a later release. In a state file from before releases were numbered, each quarantine has number 0, and the next number is 1. Once it has been saved again, an older `subids` refuses it.
 

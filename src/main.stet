@@ -291,7 +291,7 @@ fn main() -> u8 {
       and result <= 7
   }
 
-  options = cli.read<Options>("subids") catch e { return cli.report(e) }
+  options = cli.read<Options>("subids", reject_repeats: true) catch e { return cli.report(e) }
   output = run(options.state.path(), options.command) catch e {
     return match e {
       Refusal(refusal) => report(failure_for(refusal), "{refusal}")
