@@ -545,6 +545,15 @@ test "an option that's given twice exits with 2, and no file is made or changed"
   })
 }
 
+test "a request for a tenant named -h exits with 0 only if it's carried out" with scenarios {
+  with_pool(() => {
+    expect subids("allocate -h 1").exit_code == 2
+    expect subids("allocate -- -h 1") == printed("-h:160:1\n")
+    expect subids("release -h").exit_code == 2
+    expect subids("release -- -h") == printed("160-160 2\n")
+  })
+}
+
 test "a release number that's missing, or isn't a whole number from 0 up, exits with 2"
     with scenarios {
   (command, number) = (each("confirm", "withdraw"), each("", "-1", "1.0", "one", "''"))
