@@ -554,6 +554,44 @@ test "a request for a tenant named -h exits with 0 only if it's carried out" wit
   })
 }
 
+test "-h or --help anywhere after a command's name prints its usage as an error" with scenarios {
+  request = each(
+    "init 1-9 --wait=1h",
+    "reserve 170-179",
+    "allocate mail 5",
+    "resize db 5",
+    "release db",
+    "confirm web 130-159 1",
+    "withdraw web 130-159 1",
+    "list",
+    "import subuid",
+    "check subuid",
+    "export db",
+  )
+  words = request.words().list()
+  with_pool(() => {
+    before = scenarios.read_file("pool.json")
+    usage = subids("help {words[0]}").stdout
+    expect usage.starts_with("usage: subids {words[0]} ")
+    for at in 1..=words.size {
+      for flag in ["-h", "--help"] {
+        expect subids("{words[..at].join(" ")} {flag} {words[at..].join(" ")}")
+          == CommandResult { exit_code: 2, stderr: usage }
+      }
+    }
+
+    expect scenarios.read_file("pool.json") == before
+  })
+}
+
+test "help that's asked for before a command's name is printed, with exit 0" with scenarios {
+  arguments = each("--help", "-h", "-s pool.json --help release", "help", "help release")
+  scenarios.run(main, autostart: false, () => {
+    outcome = run_command(arguments)
+    expect outcome == printed(outcome.stdout) and outcome.stdout.starts_with("usage: subids ")
+  })
+}
+
 test "a release number that's missing, or isn't a whole number from 0 up, exits with 2"
     with scenarios {
   (command, number) = (each("confirm", "withdraw"), each("", "-1", "1.0", "one", "''"))
