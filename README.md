@@ -35,6 +35,8 @@ Each release takes the pool's next **release number**: 1, 2, 3 and so on, across
 
 If you find leftover files after you've confirmed, `withdraw TENANT RANGE NUMBER` makes the quarantine unconfirmed again. It gives it the next release number, which it prints as `release` does, so the old `confirm` no longer counts. The wait ends when it would have. It works on an unconfirmed quarantine too, whose `confirm` may be on its way, but is refused once `list` shows the IDs as free.
 
+`subids --help` lists the commands, and `subids help COMMAND` describes one. After a command's name, `-h` and `--help` print its usage on standard error and exit with 2, since the request wasn't carried out. Put `--` before a name that may begin with `-`, as in `release -- -h`.
+
 | Exit code | Meaning |
 |-|-|
 | 0 | It's done, and saved. |
@@ -227,7 +229,7 @@ Importing:
 
 ### The command
 
-These hold once the arguments have been parsed. A wrong command line exits with 2, and `--help` with 0, before any of this.
+These hold once the arguments have been parsed. A wrong command line, or a request for help, exits before any of this.
 
 - `init` saves a pool with just the bounds, period and reservations that it was given, and never one in which ID 0 is free.
 - Any other change reads the pool, then reads the clock, and saves just what the library makes of the request. `list`, `check`, `export` and a refused command save nothing.
@@ -254,6 +256,7 @@ No index or sum in the library or the command can go out of range.
 
 - That a valid command succeeds, how its arguments are parsed, the words of its messages, and the printed lines named above. Generated requests are run through the library and through the command, and every answer and listing is compared with a model that tracks every ID.
 - Which lines of a subuid file are valid and what they mean, that the message names the first bad line, and that a repeated conflict is named by its first line.
+- That a repeated option, or a help flag after a command's name, exits with 2.
 - That a state file from before releases were numbered opens with the right numbers, and that `init` exits with 2 when it would leave ID 0 free.
 - That a kill, a power loss or a failing disk leaves the old state or the new one, and that what `list`, a refusal or a repeated command reports after a kill survives a power loss. These run on a simulated disk.
 - That commands that run at once lose nothing, and that the time spent waiting for another one doesn't count toward a quarantine.

@@ -258,6 +258,18 @@ fn report(failure: Failure, message: Str) -> u8 {
   io.report(failure.code, "subids: {system.unquoted_line(message)}")
 }
 
+// A -h after a command's name may be meant as a tenant, so it mustn't look like a success.
+fn report_usage(stop: cli.Error) -> u8 {
+  // Only the arguments tell `COMMAND -h` from `help COMMAND`.
+  has_help_flag = Env.args().any(argument => argument == "-h" or argument == "--help")
+  if stop.reason is :help and stop.command != "" and has_help_flag {
+    for line in stop.help { io.print_error("{line}") }
+    return 2
+  }
+
+  cli.report(stop)
+}
+
 fn main() -> u8 {
   // The command line is carried out once, and nothing else touches a file or prints a result.
   claim never uses files except [run]
@@ -291,7 +303,10 @@ fn main() -> u8 {
       and result <= 7
   }
 
-  options = cli.read<Options>("subids", reject_repeats: true) catch e { return cli.report(e) }
+  options = cli.read<Options>("subids", reject_repeats: true, prints_help: false) catch e {
+    return report_usage(e)
+  }
+
   output = run(options.state.path(), options.command) catch e {
     return match e {
       Refusal(refusal) => report(failure_for(refusal), "{refusal}")
