@@ -147,6 +147,30 @@ test "a shrink's IDs are reused once they've waited and been confirmed" with sce
   })
 }
 
+test "a confirmation is refused while the subuid file gives out its IDs" with scenarios {
+  pool = """
+    \{"bounds": "100-999", "waiting_seconds": 0, "next_number": 2, "blocks": [
+      \{"range": "100-109", "status": \{"leased": "web"}},
+      \{"range": "110-199", "status": \{"quarantined": \{"tenant": "web",
+        "released_at": "2020-01-01T00:00:00.000Z", "is_confirmed": false, "number": 1}}}
+    ]}
+    """
+  scenarios.run(main, autostart: false, () => {
+    scenarios.write_file("pool.json", pool)
+    scenarios.write_file("stale", "# host\nweb:100:10\nold:199:5\nweb:100:100\n")
+    scenarios.write_file("fresh", "web:100:10\n#web:100:100\nann:200:5\n")
+    refusal = failed(1, "line 3: old:199:5 still has IDs in that range")
+    expect subids("confirm web 110-199 1 --subuid stale") == refusal
+    expect subids("confirm web 110-199 2 --subuid stale")
+      == failed(1, "that range's quarantine has another release number")
+    expect scenarios.read_file("pool.json") == pool
+
+    expect subids("confirm web 110-199 1 --subuid fresh") == printed("")
+    expect subids("confirm web 110-199 1 --subuid stale") == refusal
+    expect subids("allocate db 50") == printed("db:110:50\n")
+  })
+}
+
 test "export, check and release go by the new size" with scenarios {
   (count, verdict) = each((3, "quarantined"), (8, "leased"))
   with_pool(() => {
