@@ -5,7 +5,7 @@ must only panic explicitly
 import cli
 import io
 import system
-import ./ids { Count, Range }
+import ./ids { Count, Id, Range }
 import ./listing
 import ./pools { Entry, Finding, Pool, Refusal, Release, ReleaseNumber, Tenant, WaitingPeriod }
 import ./state_file { Damaged, HardLinked }
@@ -25,7 +25,8 @@ type Command =
   | allocate(tenant: NewTenant, count: Count)  // lease a range, and print it as TENANT:FIRST:COUNT
   | resize(tenant: Tenant, count: Count)  // grow a lease in place, or quarantine its highest IDs
   | release(tenant: Tenant)  // quarantine a tenant's range, and print FIRST-LAST NUMBER
-  | confirm(tenant: Tenant, range: Range, number: Number)  // say that a release's files are gone
+  // say that a release's files are gone
+  | confirm(tenant: Tenant, range: Range, number: Number, Confirm)
   | withdraw(tenant: Tenant, range: Range, number: Number)  // undo that, and print a new number
   | list  // print every range, with its size and status
   | import(file: cli.File)  // lease the new entries of a subuid file, or none if any conflicts
@@ -39,6 +40,10 @@ type NewTenant = Tenant
 data Init {
   wait: WaitingPeriod,   // the least time that a released range stays in quarantine, such as 168h
   reserve: List<Range>,  // IDs that must never be allocated
+}
+
+data Confirm {
+  subuid: cli.File?,  // refuse if this subuid file gives anyone an ID in RANGE
 }
 
 // A release number as it's typed. One that's too large is still a whole number, so it's read as the
@@ -59,6 +64,7 @@ fn leaves_root_free(command: Command) -> Bool {
 
 Options is cli.Cli { state as "-s --state FILE", command as "COMMAND" }
 Init is cli.Cli { wait as "--wait TIME", reserve as "--reserve FIRST-LAST" }
+Confirm is cli.Cli { subuid as "--subuid FILE" }
 
 // Code 2 is for a wrong command line too.
 table Failure         | code: u8 {
@@ -95,6 +101,15 @@ fn run(path: Path, command: Command) -> Text {
     }
   }
 
+  // A confirmation is never saved if its subuid file gives anyone an ID in its range.
+  claim before state_file.encode(_) {
+    if command is :confirm(_, range, _, confirm) and confirm.subuid is some(file) {
+      last subuid_file.read(file.path()) returned lines and every line in lines {
+        every id: Id { not (range.has(id) and line.entry.range.has(id)) }
+      }
+    }
+  }
+
   // A new pool can't give anyone root's ID.
   claim before state_file.create(_, pool) {
     every now: Moment { not pools.is_free(pool, Range { first: 0, last: 0 }, now) }
@@ -118,7 +133,7 @@ fn run(path: Path, command: Command) -> Text {
   claim if succeeds {
     match command {
       :init(_, _) => io.save_new returned _ and result == ""
-      :reserve(_) | :confirm(_, _, _) => io.update returned _ and result == ""
+      :reserve(_) | :confirm(_, _, _, _) => io.update returned _ and result == ""
       :allocate(tenant, count) => io.update returned _
         and last state_file.encode(saved) returned _
         and saved.range_of(tenant) is some(range)
@@ -208,7 +223,7 @@ fn run(path: Path, command: Command) -> Text {
       release = state_file.update(path, (edit pool, now) => pool.release(tenant, now))
       "{release.range} {release.number}\n"
     }
-    :confirm(tenant, range, number) => {
+    :confirm(tenant, range, number, _) => {
       state_file.update(path, (edit pool, _) => pool.confirm(tenant, Release {
         range,
         number: number.value,
@@ -353,7 +368,8 @@ fn changed(take pool: Pool, command: Command, now: Moment) -> Pool {
     :allocate(tenant, count) => _ = pool.allocate(tenant, count, now)
     :resize(tenant, count) => _ = pool.resize(tenant, count, now)
     :release(tenant) => _ = pool.release(tenant, now)
-    :confirm(tenant, range, number) => pool.confirm(tenant, Release { range, number: number.value })
+    :confirm(tenant, range, number, _) =>
+      pool.confirm(tenant, Release { range, number: number.value })
     :withdraw(tenant, range, number) =>
       _ = pool.withdraw(tenant, Release { range, number: number.value }, now)
     :init(_, _) | :list | :import(_) | :check(_) | :export(_) => {}
