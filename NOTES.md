@@ -19,6 +19,7 @@
 13. After a resize, my range begins where it did, and has exactly as many IDs as I asked for.
 14. A resize never changes another tenant's lease.
 15. No command accepts a subuid file that ends in the middle of a line.
+16. A confirmation with `--subuid` never succeeds while that file gives anyone an ID in its range.
 
 ## Other rules
 - IDs run from 0 to 4294967294.
@@ -35,6 +36,7 @@
 - Reservations may overlap each other and reach outside the pool. They're listed as they were given, and repeating one changes nothing. A leased or quarantined range can't be reserved, and a reservation can't be taken back.
 - A refused request takes no release number. Numbers end at 2^56 - 1, and a pool that has used them all refuses a release, a shrink or a withdrawal. A state file whose next number isn't above all of its quarantines' is damaged.
 - A confirmation names the tenant, the exact range and the number of one quarantine, and can't come before the release. It may come before the wait is over. Repeating it for the same release is harmless, but is refused once the quarantine has ended and anything has been allocated, reserved, imported or grown since. An import that adds nothing doesn't count.
+- `confirm --subuid` reads that file once, before its turn at the state file. A wrong tenant, range or number is reported ahead of a line that's in the way. A repeated confirmation is checked too, and refusing it doesn't withdraw the first.
 - A withdrawal names a quarantine as a confirmation does. It makes the quarantine unconfirmed, even if it already was, and gives it the next release number, so repeating one is refused. The wait ends when it would have. It's refused once `list` shows the IDs as free.
 - The waiting period runs from the release, and time spent waiting for the state file doesn't count. The host's clock is trusted. Setting it back makes the wait longer, and setting it forward makes it shorter, as does correcting a clock that was behind at the release.
 - A pool isn't tied to one file. A copy of the state file is a second pool, which gives out the same IDs and release numbers.

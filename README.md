@@ -29,9 +29,11 @@ $ subids -s pool.json allocate mail 100000
 mail:166536:100000
 ```
 
-A range is written FIRST-LAST, and includes both ends. A real pool would wait longer, as in `--wait 7d`. `init` refuses a pool that includes ID 0, which is root's, unless one of its reservations does too. `reserve FIRST-LAST` adds a reservation later. `--reserve` may be repeated, but giving any other option's value twice is exit 2, even if it's the same value. `allocate` takes the lowest gap that fits, and prints a line in the form of /etc/subuid. The command never edits that file, reads it only for `import` and `check` (see below), and doesn't look for leftover files.
+A range is written FIRST-LAST, and includes both ends. A real pool would wait longer, as in `--wait 7d`. `init` refuses a pool that includes ID 0, which is root's, unless one of its reservations does too. `reserve FIRST-LAST` adds a reservation later. `--reserve` may be repeated, but giving any other option's value twice is exit 2, even if it's the same value. `allocate` takes the lowest gap that fits, and prints a line in the form of /etc/subuid. The command never edits that file, reads it only for `import`, `check` and `confirm --subuid` (see below), and doesn't look for leftover files.
 
 Each release takes the pool's next **release number**: 1, 2, 3 and so on, across all tenants. `release` prints it after the range, `list` shows it, and `confirm TENANT RANGE NUMBER` has to name it. So a `confirm` that's queued or retried can't count for a later release. In a state file from before releases were numbered, each quarantine has number 0, and the next number is 1. Once it has been saved again, an older `subids` refuses it.
+
+**Confirm with `--subuid /etc/subuid`,** or a line that's left in that file can let two containers share IDs. The file is read as `check` reads it. If any entry, under any name, has an ID in RANGE, the confirmation is refused with exit 1, and the message names the first such line.
 
 If you find leftover files after you've confirmed, `withdraw TENANT RANGE NUMBER` makes the quarantine unconfirmed again. It gives it the next release number, which it prints as `release` does, so the old `confirm` no longer counts. The wait ends when it would have. It works on an unconfirmed quarantine too, whose `confirm` may be on its way, but is refused once `list` shows the IDs as free.
 
@@ -81,7 +83,7 @@ A lease grows only if `list` shows all of the IDs that it would add as free. It 
 
 A smaller COUNT releases the lease's highest IDs. They may still own files, so **they go into quarantine**, with the next release number, and `list` shows the range and number to confirm. Until that quarantine has ended, even the same tenant can't grow back into them.
 
-**After a resize, update the tenant's line in the host's subuid file** to the one that was printed. `check` shows the difference until you do. After a shrink, do that and restart the container before you confirm, since it can make files with its old IDs until then.
+**After a resize, update the tenant's line in the host's subuid file** to the one that was printed. `check` shows the difference until you do. After a shrink, do that and restart the container before you confirm, since it can make files with its old IDs until then. `confirm --subuid` notices the old line, but not a container that's still running.
 
 ## Taking over a host
 
@@ -137,7 +139,7 @@ web:362144:65536
 
 **Don't replace the host's file with what `export` prints.** It leaves out the ignored entries, so here lxd and root would lose their range, and bob his second.
 
-Remove a released tenant's line before you confirm. Once the quarantine has ended, that line is `new`, and an import would lease it again.
+Remove a released tenant's line before you confirm, which `--subuid` checks. Once the quarantine has ended, that line is `new`, and an import would lease it again.
 
 A file that isn't empty has to end with a newline, even after a comment. Otherwise it may have been cut short, so it's refused with exit 2. **A file that's cut between two lines can't be noticed.**
 

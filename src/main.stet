@@ -5,6 +5,7 @@ must only panic explicitly
 import cli
 import io
 import system
+import ./conditions { Unmet }
 import ./ids { Count, Id, Range }
 import ./listing
 import ./pools { Entry, Finding, Pool, Refusal, Release, ReleaseNumber, Tenant, WaitingPeriod }
@@ -187,6 +188,21 @@ fn run(path: Path, command: Command) -> Text {
       }
   }
 
+  // An option only stops a change for the reason that's given, and nothing was saved.
+  claim if fails Unmet(unmet) {
+    io.update never returned _
+      and io.save_new never called
+      and last state_file.decode returned loaded
+      and match unmet {
+        :still_listed(line) => command is :confirm(_, range, _, confirm)
+          and last Clock.now returned now
+          and refusal_of(loaded, command, now) is none
+          and confirm.subuid is some(file)
+          and last subuid_file.read(file.path()) returned lines
+          and lines.first_where(listed => listed.entry.range.overlaps(range)) == line
+      }
+  }
+
   claim if fails Conflict(conflict) {
     io.update never returned _
       and io.save_new never called
@@ -223,11 +239,13 @@ fn run(path: Path, command: Command) -> Text {
       release = state_file.update(path, (edit pool, now) => pool.release(tenant, now))
       "{release.range} {release.number}\n"
     }
-    :confirm(tenant, range, number, _) => {
-      state_file.update(path, (edit pool, _) => pool.confirm(tenant, Release {
-        range,
-        number: number.value,
-      }))
+    :confirm(tenant, range, number, confirm) => {
+      lines = if confirm.subuid is some(file) { subuid_file.read(file.path()) } else { [] }
+      state_file.update(path, (edit pool, _) => {
+        // The library's refusal comes first. After either, the edited pool isn't saved.
+        pool.confirm(tenant, Release { range, number: number.value })
+        conditions.check_unlisted(range, lines)
+      })
 
       ""
     }
@@ -312,7 +330,7 @@ fn main() -> u8 {
           and text != "")
       and (result == 2) == (run failed BadFile(_))
       and (result == 1 or result == 3 or result == 4)
-        == (run failed Refusal(_) or run failed Conflict(_))
+        == (run failed Refusal(_) or run failed Unmet(_) or run failed Conflict(_))
       and (result == 3) == (run failed Refusal(:no_room))
       and (result == 4) == (run failed Refusal(:room_is_quarantined))
       and result <= 7
@@ -325,6 +343,7 @@ fn main() -> u8 {
   output = run(options.state.path(), options.command) catch e {
     return match e {
       Refusal(refusal) => report(failure_for(refusal), "{refusal}")
+      Unmet(unmet) => report(:refused, "{unmet}")
       Conflict(conflict) =>
         report(:refused, "line {conflict.line_number}: {Refusal.conflict(conflict.finding)}")
       BadFile(problem) => report(:bad_subuid_file, "{problem}")

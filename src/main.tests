@@ -395,7 +395,7 @@ test "a lease whose name begins with # is always missing" with scenarios {
 }
 
 test "a subuid file that's malformed or can't be read exits with 2" with scenarios {
-  command = each("import", "check")
+  command = each("import", "check", "confirm web 130-159 1 --subuid")
   with_pool(() => {
     before = scenarios.read_file("pool.json")
     scenarios.write_file("bad", "db:1200:100\n\nb:01600:10\nc:1700\n")
@@ -408,7 +408,7 @@ test "a subuid file that's malformed or can't be read exits with 2" with scenari
 }
 
 test "a subuid file that ends in the middle of a line exits with 2" with scenarios {
-  command = each("import", "check")
+  command = each("import", "check", "confirm web 130-159 1 --subuid")
   last_line = each("bob:300:65", "bob:165536:655", "bob:16", "db:110:20", "# the end")
   with_pool(() => {
     before = scenarios.read_file("pool.json")
@@ -542,6 +542,8 @@ test "a wrong command line exits with 2" with scenarios {
     "reserve 5-4",
     "reserve 0-4294967295",
     "confirm web",
+    "confirm web 130-159 1 --subuid",
+    "confirm web 130-159 1 --subuid ''",
     "import",
     "check",
     "export a:b",
@@ -561,6 +563,7 @@ test "an option that's given twice exits with 2, and no file is made or changed"
     ("--state", "-s new.json --state=pool.json release db"),
     ("--state", "-s new.json release db -s pool.json"),
     ("--state", "release db -spool.json -spool.json"),
+    ("--subuid", "-s pool.json confirm web 130-159 1 --subuid subuid --subuid subuid"),
   )
   with_pool(() => {
     before = scenarios.read_file("pool.json")
@@ -671,6 +674,7 @@ test "a missing or damaged state file stops every command" with scenarios {
     "resize web 1",
     "release web",
     "confirm web 1-2 1",
+    "confirm web 1-2 1 --subuid subuid",
     "withdraw web 1-2 1",
   )
   scenarios.run(main, autostart: false, () => {

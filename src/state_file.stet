@@ -4,6 +4,7 @@ import file_details
 import io
 import json { Json }
 import time
+import ./conditions { Unmet }
 import ./ids { Range }
 import ./pools { Block, Pool, Refusal, ReleaseNumber }
 
@@ -66,14 +67,17 @@ pub fn load(path: Path) -> Pool {
 // Loads the pool, lets `change` edit it, and saves it, while other updates of the file wait. If
 // `change` fails, nothing is written. It's given the time when its turn came, so that a wait for
 // the file doesn't count toward a quarantine. Fails with `HardLinked` if the file has another name.
-pub fn update<T: Owned>(path: Path, change: pure fn(edit Pool, Moment) -> T fails Refusal) -> T {
+pub fn update<T: Owned>(
+  path: Path,
+  change: pure fn(edit Pool, Moment) -> T fails Refusal | Unmet,
+) -> T {
   claim never uses files except [files.read, io.update, io.sync_parent]
   claim before io.update(file) { file == path and io.update never called }
   claim if succeeds { io.update returned _ }
-  claim if fails Refusal(_) { io.update never returned _ and is_synced(path) }
+  claim if fails Refusal(_) or fails Unmet(_) { io.update never returned _ and is_synced(path) }
 
   // A sync before its turn would miss a save that was killed while it waited.
-  claim if fails Refusal(_) {
+  claim if fails Refusal(_) or fails Unmet(_) {
     after decode returned _ { is_synced(path) }
   }
 
@@ -91,9 +95,10 @@ pub fn update<T: Owned>(path: Path, change: pure fn(edit Pool, Moment) -> T fail
     check_has_one_name(path)
     answer = change(edit pool, Clock.now())
     encode(pool).into_bytes()
-  }) catch Refusal(refusal) {
-    finish_last_save(path)  // A refusal reports on the pool too, and may name a tenant's range.
-    fail refusal
+  }) catch e {
+    // A refusal reports on the pool too, and may name a tenant's range.
+    if e is Refusal(_) | Unmet(_) { finish_last_save(path) }
+    fail e
   }
 
   answer else panic("io.update returned without calling its closure")
