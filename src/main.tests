@@ -171,6 +171,33 @@ test "a confirmation is refused while the subuid file gives out its IDs" with sc
   })
 }
 
+test "with --expect, a late retry is refused and a prompt one changes nothing" with scenarios {
+  scenarios.run(main, autostart: false, () => {
+    expect subids("init 100-999 --wait 7d") == printed("")
+    expect subids("allocate web 100") == printed("web:100:100\n")
+    expect subids("resize web 200 --expect 100-199") == printed("web:100:200\n")
+    expect subids("resize web 300 --expect 100-299") == printed("web:100:300\n")
+
+    before = scenarios.read_file("pool.json")
+    expect subids("resize web 200 --expect 100-199") == holds_other("100-399")
+    expect subids("resize web 300 --expect 100-299") == printed("web:100:300\n")
+    expect subids("resize web 300 --expect 101-399") == holds_other("100-399")
+    expect subids("resize web 9000 --expect 100-299") == holds_other("100-399")
+    expect subids("release web --expect 100-299") == holds_other("100-399")
+    expect scenarios.read_file("pool.json") == before
+
+    release = "release web --expect 100-399"
+    expect subids(release) == printed("100-399 1\n")
+    expect subids(release) == failed(1, "that tenant holds no range")
+    expect subids("allocate web 300") == printed("web:400:300\n")
+    expect subids(release) == holds_other("400-699")
+  })
+}
+
+fn holds_other(range: Str) -> CommandResult {
+  failed(1, "that tenant holds {range}, which isn't the expected range")
+}
+
 test "export, check and release go by the new size" with scenarios {
   (count, verdict) = each((3, "quarantined"), (8, "leased"))
   with_pool(() => {
