@@ -21,11 +21,12 @@ data Options {
     "the pool includes ID 0, which is root's, so reserve it or begin it higher"
 
 type Command =
-  | init(pool: Range, Init)  // create a pool of the IDs FIRST-LAST
-  | reserve(range: Range)  // keep the IDs FIRST-LAST from ever being allocated
+  | init(pool: Range, Init)                    // create a pool of the IDs FIRST-LAST
+  | reserve(range: Range)                      // keep the IDs FIRST-LAST from ever being allocated
   | allocate(tenant: NewTenant, count: Count)  // lease a range, and print it as TENANT:FIRST:COUNT
-  | resize(tenant: Tenant, count: Count)  // grow a lease in place, or quarantine its highest IDs
-  | release(tenant: Tenant)  // quarantine a tenant's range, and print FIRST-LAST NUMBER
+  // grow a lease in place, or quarantine its highest IDs
+  | resize(tenant: Tenant, count: Count, Expect)
+  | release(tenant: Tenant, Expect)  // quarantine a tenant's range, and print FIRST-LAST NUMBER
   // say that a release's files are gone
   | confirm(tenant: Tenant, range: Range, number: Number, Confirm)
   | withdraw(tenant: Tenant, range: Range, number: Number)  // undo that, and print a new number
@@ -41,6 +42,10 @@ type NewTenant = Tenant
 data Init {
   wait: WaitingPeriod,   // the least time that a released range stays in quarantine, such as 168h
   reserve: List<Range>,  // IDs that must never be allocated
+}
+
+data Expect {
+  range: Range?,  // refuse if the tenant holds any other range
 }
 
 data Confirm {
@@ -65,6 +70,7 @@ fn leaves_root_free(command: Command) -> Bool {
 
 Options is cli.Cli { state as "-s --state FILE", command as "COMMAND" }
 Init is cli.Cli { wait as "--wait TIME", reserve as "--reserve FIRST-LAST" }
+Expect is cli.Cli { range as "--expect FIRST-LAST" }
 Confirm is cli.Cli { subuid as "--subuid FILE" }
 
 // Code 2 is for a wrong command line too.
@@ -111,6 +117,15 @@ fn run(path: Path, command: Command) -> Text {
     }
   }
 
+  // With --expect, the pool is changed only if the tenant held exactly that range.
+  claim before state_file.encode(saved) {
+    if command is :resize(tenant, _, expected) | :release(tenant, expected)
+        and expected.range is some(range) {
+      last state_file.decode returned loaded
+        and (loaded.range_of(tenant) == range or saved == loaded)
+    }
+  }
+
   // A new pool can't give anyone root's ID.
   claim before state_file.create(_, pool) {
     every now: Moment { not pools.is_free(pool, Range { first: 0, last: 0 }, now) }
@@ -140,7 +155,7 @@ fn run(path: Path, command: Command) -> Text {
         and saved.range_of(tenant) is some(range)
         and range.size() == count
         and result == "{tenant}:{range.first}:{count}\n"
-      :resize(tenant, count) => io.update returned _
+      :resize(tenant, count, _) => io.update returned _
         and last state_file.decode returned loaded
         and loaded.range_of(tenant) is some(held)
         and last state_file.encode(saved) returned _
@@ -148,7 +163,7 @@ fn run(path: Path, command: Command) -> Text {
         and range.first == held.first
         and range.size() == count
         and result == "{tenant}:{range.first}:{count}\n"
-      :release(tenant) => io.update returned _
+      :release(tenant, _) => io.update returned _
         and last state_file.decode returned loaded
         and loaded.range_of(tenant) is some(range)
         and last state_file.encode(saved) returned _
@@ -231,11 +246,11 @@ fn run(path: Path, command: Command) -> Text {
       range = state_file.update(path, (edit pool, now) => pool.allocate(tenant, count, now))
       "{tenant}:{range.first}:{range.size()}\n"
     }
-    :resize(tenant, count) => {
+    :resize(tenant, count, _) => {
       range = state_file.update(path, (edit pool, now) => pool.resize(tenant, count, now)).range
       "{tenant}:{range.first}:{range.size()}\n"
     }
-    :release(tenant) => {
+    :release(tenant, _) => {
       release = state_file.update(path, (edit pool, now) => pool.release(tenant, now))
       "{release.range} {release.number}\n"
     }
@@ -385,8 +400,8 @@ fn changed(take pool: Pool, command: Command, now: Moment) -> Pool {
   match command {
     :reserve(range) => pool.reserve(range, now)
     :allocate(tenant, count) => _ = pool.allocate(tenant, count, now)
-    :resize(tenant, count) => _ = pool.resize(tenant, count, now)
-    :release(tenant) => _ = pool.release(tenant, now)
+    :resize(tenant, count, _) => _ = pool.resize(tenant, count, now)
+    :release(tenant, _) => _ = pool.release(tenant, now)
     :confirm(tenant, range, number, _) =>
       pool.confirm(tenant, Release { range, number: number.value })
     :withdraw(tenant, range, number) =>
