@@ -20,6 +20,7 @@
 14. A resize never changes another tenant's lease.
 15. No command accepts a subuid file that ends in the middle of a line.
 16. A confirmation with `--subuid` never succeeds while that file gives anyone an ID in its range.
+17. With `--expect`, my lease is changed only if it's exactly the range that I named.
 
 ## Other rules
 - IDs run from 0 to 4294967294.
@@ -33,6 +34,7 @@
 - Each shrink makes a quarantine of its own, in that tenant's name and with the next release number. No other resize takes a number.
 - A resize that lacks room exits with 1, even if quarantined space would make it fit. Its `at most N` is the lease's own size if the next ID isn't free.
 - A resize to the same size leaves the pool exactly as it was, but still needs a state file that it could change.
+- With `--expect`, another range is reported ahead of a lack of room or of release numbers. A tenant that holds nothing is refused as it is without the option, so a retry of a `release` that worked exits with 1.
 - Reservations may overlap each other and reach outside the pool. They're listed as they were given, and repeating one changes nothing. A leased or quarantined range can't be reserved, and a reservation can't be taken back.
 - A refused request takes no release number. Numbers end at 2^56 - 1, and a pool that has used them all refuses a release, a shrink or a withdrawal. A state file whose next number isn't above all of its quarantines' is damaged.
 - A confirmation names the tenant, the exact range and the number of one quarantine, and can't come before the release. It may come before the wait is over. Repeating it for the same release is harmless, but is refused once the quarantine has ended and anything has been allocated, reserved, imported or grown since. An import that adds nothing doesn't count.

@@ -42,7 +42,7 @@ If you find leftover files after you've confirmed, `withdraw TENANT RANGE NUMBER
 | Exit code | Meaning |
 |-|-|
 | 0 | It's done, and saved. |
-| 1 | It was refused, as when a tenant already holds a range, a lease has no room to grow, or an import has a conflict. |
+| 1 | It was refused, as when a tenant already holds a range, a lease has no room to grow, an import has a conflict, or `--expect` or `--subuid` stopped it. |
 | 2 | The command line is wrong, `allocate` was given a name that begins with `#`, `init` would have left ID 0 free, or the subuid file is malformed or can't be read. |
 | 3 | No gap is large enough to allocate, and quarantined space wouldn't make it fit. |
 | 4 | No gap is large enough to allocate, but quarantined space would make it fit. |
@@ -58,7 +58,7 @@ A pool isn't tied to one file, so it's up to you to keep it in one. Symbolic lin
 
 ## Resizing a lease
 
-`resize TENANT COUNT` keeps a tenant's first ID, so its files keep their owners, and gives it exactly COUNT IDs. It prints the lease's new line. The same COUNT changes nothing, so a script can retry.
+`resize TENANT COUNT` keeps a tenant's first ID, so its files keep their owners, and gives it exactly COUNT IDs. It prints the lease's new line. The same COUNT changes nothing.
 
 ```console
 $ subids -s sizes.json init 100000-999999 --wait 7d --reserve 300000-300999
@@ -84,6 +84,26 @@ A lease grows only if `list` shows all of the IDs that it would add as free. It 
 A smaller COUNT releases the lease's highest IDs. They may still own files, so **they go into quarantine**, with the next release number, and `list` shows the range and number to confirm. Until that quarantine has ended, even the same tenant can't grow back into them.
 
 **After a resize, update the tenant's line in the host's subuid file** to the one that was printed. `check` shows the difference until you do. After a shrink, do that and restart the container before you confirm, since it can make files with its old IDs until then. `confirm --subuid` notices the old line, but not a container that's still running.
+
+## Retrying from a script
+
+**In a script, give `resize` and `release` the option `--expect FIRST-LAST`,** with the range that the tenant should hold. Without it, a late retry acts on whatever that name holds by then. With it, a tenant that holds any other range at the moment of the change is refused with exit 1. There's one exception, so that a prompt retry works: if the lease begins at FIRST and already has COUNT IDs, `resize` prints its line and changes nothing.
+
+```console
+$ subids -s retry.json init 100-999 --wait 7d
+$ subids -s retry.json allocate web 100
+web:100:100
+$ subids -s retry.json resize web 200 --expect 100-199
+web:100:200
+$ subids -s retry.json resize web 200 --expect 100-199
+web:100:200
+$ subids -s retry.json resize web 300 --expect 100-299
+web:100:300
+$ subids -s retry.json resize web 200 --expect 100-199
+subids: that tenant holds 100-399, which isn't the expected range
+```
+
+It only compares ranges, so **it can't tell when that name has come to hold the same range again**, whether by being resized back or as a new container.
 
 ## Taking over a host
 

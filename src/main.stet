@@ -215,6 +215,13 @@ fn run(path: Path, command: Command) -> Text {
           and confirm.subuid is some(file)
           and last subuid_file.read(file.path()) returned lines
           and lines.first_where(listed => listed.entry.range.overlaps(range)) == line
+        :holds_other(held) => command is :resize(tenant, _, expected) | :release(tenant, expected)
+          and loaded.range_of(tenant) == held
+          and expected.range is some(range)
+          and held != range
+          and not (command is :resize(_, count, _)
+            and held.first == range.first
+            and held.size() == count)
       }
   }
 
@@ -246,12 +253,24 @@ fn run(path: Path, command: Command) -> Text {
       range = state_file.update(path, (edit pool, now) => pool.allocate(tenant, count, now))
       "{tenant}:{range.first}:{range.size()}\n"
     }
-    :resize(tenant, count, _) => {
-      range = state_file.update(path, (edit pool, now) => pool.resize(tenant, count, now)).range
+    :resize(tenant, count, expected) => {
+      range = state_file.update(path, (edit pool, now) => {
+        held = pool.range_of(tenant)
+        if not conditions.is_resized_already(held, expected.range, count) {
+          conditions.check_expected(held, expected.range)
+        }
+
+        pool.resize(tenant, count, now).range
+      })
+
       "{tenant}:{range.first}:{range.size()}\n"
     }
-    :release(tenant, _) => {
-      release = state_file.update(path, (edit pool, now) => pool.release(tenant, now))
+    :release(tenant, expected) => {
+      release = state_file.update(path, (edit pool, now) => {
+        conditions.check_expected(pool.range_of(tenant), expected.range)
+        pool.release(tenant, now)
+      })
+
       "{release.range} {release.number}\n"
     }
     :confirm(tenant, range, number, confirm) => {

@@ -566,6 +566,9 @@ test "a wrong command line exits with 2" with scenarios {
     "resize db 0",
     "resize db 4294967296",
     "resize a:b 1",
+    "resize db 5 --expect 129-110",
+    "release db --expect",
+    "release db --expect ''",
     "reserve 5-4",
     "reserve 0-4294967295",
     "confirm web",
@@ -591,6 +594,8 @@ test "an option that's given twice exits with 2, and no file is made or changed"
     ("--state", "-s new.json release db -s pool.json"),
     ("--state", "release db -spool.json -spool.json"),
     ("--subuid", "-s pool.json confirm web 130-159 1 --subuid subuid --subuid subuid"),
+    ("--expect", "-s pool.json resize db 5 --expect 110-119 --expect 110-129"),
+    ("--expect", "-s pool.json release --expect=110-129 db --expect 110-129"),
   )
   with_pool(() => {
     before = scenarios.read_file("pool.json")
@@ -776,8 +781,9 @@ test "what's reported after a crash survives a power loss" with scenarios {
   operation = each(1..=max_operations)
   state = each("pool.json", "elsewhere/link.json")
 
-  // The allocation is refused, and names any range of mail's.
-  report = each("list", "allocate mail 41", "export mail", "check subuid")
+  // The allocation and the release are refused, and name any range of mail's.
+  report =
+    each("list", "allocate mail 41", "release mail --expect 1-1", "export mail", "check subuid")
   with_pool(() => {
     scenarios.main_host().run_function(() => {
       io.make_folders("elsewhere")
