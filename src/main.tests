@@ -6,7 +6,7 @@ import sim
 import tasks
 import server/scenarios { CommandResult, run_command }
 import ./helpers { as_lines }
-import ./model { Answer, Model, Request, Step }
+import ./model { Answer, Model, Offset, Request, Step }
 
 fn subids(arguments: Str) -> CommandResult { run_command("--state pool.json {arguments}") }
 
@@ -490,13 +490,17 @@ test "a refused command says why, and leaves the file as it was" with scenarios 
   })
 }
 
-type Steps = List<Step> where it.size <= 12
+// What a step passes as --expect or --subuid, if its command has that option.
+data Conditions { offsets: (Offset, Offset)?, lines: List<model.Line>? }
+
+type Steps = List<(Step, Conditions)> where it.size <= 12
 
 test "the command agrees with a record of every ID" (steps: Steps) with scenarios {
   scenarios.run(main, autostart: false, () => {
     expect subids("init 2-13 --wait 2h") == printed("")
     var expected = Model.new(host_time())
-    for step in model.opening + steps {
+    opening = model.opening.map(step => (step, Conditions { offsets: none, lines: none }))
+    for (step, given) in opening + steps {
       if step is :wait(hours) { scenarios.move_clock(hours * 1h) }
       for request in expected.begin(step) {
         if request is :import(entries) {
@@ -507,13 +511,35 @@ test "the command agrees with a record of every ID" (steps: Steps) with scenario
           expect subids("export") == printed(as_lines(expected.leases().map(model.subuid_line)))
         }
 
-        expect subids(arguments_for(request)) == result_for(request, expected.answer(request))
+        (option, refusal) = prepare_option(expected, request, given)
+        expect subids("{arguments_for(request)} {option}")
+          == (refusal else result_for(request, expected.answer(request)))
       }
 
       listed = subids("list")
       expect listed.exit_code == 0 and to_the_hour(listed.stdout) == to_the_hour(expected.listing())
     }
   })
+}
+
+// Returns the request's option, and the refusal that the model says it causes, if any.
+fn prepare_option(expected: Model, request: Request, given: Conditions) -> (Text, CommandResult?) {
+  if request is :resize(name, _) | :release(name) and given.offsets is some(offsets) {
+    range = expected.near_lease(name, offsets)
+    count: Int? = if request is :resize(_, wanted) { wanted } else { none }
+    held = expected.unexpected_lease(name, count, range)
+    return ("--expect {range}", held.map(lease => holds_other("{lease}")))
+  }
+
+  if request is :confirm(_, _, _) and given.lines is some(lines) {
+    entries = lines.map(model.entry_for)
+    scenarios.write_file("subuid", as_lines(entries.map(model.subuid_line)))
+    refusal = expected.entry_in_the_way(request, entries)
+      .map(at => failed(1, "line {at + 1}: {entries[at]} still has IDs in that range"))
+    return ("--subuid subuid", refusal)
+  }
+
+  ("", none)
 }
 
 fn arguments_for(request: Request) -> Text {

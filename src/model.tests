@@ -17,6 +17,7 @@ pub type SmallId = Int where 0 <= it <= 15
 pub type SmallCount = Int where 1 <= it <= 13
 pub type Hours = Int where -1 <= it <= 3  // The clock may be set back.
 pub type SmallNumber = Int where 0 <= it <= 4
+pub type Offset = Int where -1 <= it <= 1
 pub type Name = web | db | mail
 
 // A line of a subuid file, as a name, a first ID and how many IDs follow it.
@@ -249,6 +250,28 @@ pub fn Model.differences(self, entries: [Entry]) -> List<Text> {
   }
 
   lines
+}
+
+// Returns a range for `--expect` that's the name's lease, or whose ends are just beside its own.
+pub fn Model.near_lease(self, name: Name, offsets: (Offset, Offset)) -> Range {
+  held = @held_by(name) else span(pool_first, pool_last)
+  first = held.first + offsets.0
+  span(first, max(first, held.last + offsets.1))
+}
+
+// Returns the range that's held, if `--expect` stops the request. A release has no count.
+pub fn Model.unexpected_lease(self, name: Name, count: Int?, expected: Range) -> Range? {
+  held = try @held_by(name)
+  is_retry = ids_in(held)[0] == expected.first and ids_in(held).size == count
+  if ids_in(held) == ids_in(expected) or is_retry { none } else { held }
+}
+
+// Returns the position of the entry, if any, for which `--subuid` stops the request.
+pub fn Model.entry_in_the_way(self, request: Request, entries: [Entry]) -> Int? {
+  :confirm(_, range, _) = request else return none
+  var trial = copy self
+  if trial.answer(request) != :done { return none }
+  entries.find_where(entry => ids_in(entry.range).any(id => ids_in(range).has(id)))
 }
 
 pub fn Model.leases(self) -> List<Entry> {
