@@ -930,6 +930,14 @@ test "a lease that grows takes turns with a command that wants the same IDs" wit
   })
 }
 
+test "two resizes that expect the same range take turns" with scenarios {
+  resize = "--state pool.json resize --expect 160-164 mail"
+  with_pool(() => {
+    expect subids("allocate mail 5") == printed("mail:160:5\n")
+    scenarios.check_concurrent("{resize} 20", "{resize} {each(10, 20)}")
+  })
+}
+
 test "a crash or a failing disk leaves the old state or the new one" with scenarios {
   command = each(Use.allocate, Use.reserve, Use.confirm, Use.withdraw, Use.import, Use.init)
   with_pool(() => scenarios.check_all_or_nothing(command.arguments))

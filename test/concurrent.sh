@@ -77,3 +77,15 @@ sort shrunk | diff expected -
 "$PROGRAM" --state resizes.json export | diff expected -
 seq 10 > expected
 "$PROGRAM" --state resizes.json list | sed -n 's/.* release=//p' | sort -n | diff expected -
+
+# Ten resizes and ten releases all expect the same range. Just one finds it.
+"$PROGRAM" --state expects.json init 1000-1099 --wait 1h
+"$PROGRAM" --state expects.json allocate web 20 > lease
+for n in $(seq 10); do
+  "$PROGRAM" --state expects.json resize web "$n" --expect 1000-1019 >> changed 2>> errors &
+  "$PROGRAM" --state expects.json release web --expect 1000-1019 >> changed 2>> errors &
+done
+wait
+
+test "$(wc -l < changed)" = 1
+test "$("$PROGRAM" --state expects.json list | grep -c ' quarantined ')" = 1

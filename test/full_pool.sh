@@ -43,6 +43,9 @@ grep -q 'at most 131070,' errors
 expect_equal "$(subids resize tenant1 1)" tenant1:65536:1
 subids confirm tenant1 65537-131071 2
 expect_equal "$(subids resize tenant1 65536)" tenant1:65536:65536
+expect_equal "$(subids resize web 1 --expect 4294836224-4294967293)" web:4294836224:1
+expect_exit 1 release web --expect 4294836224-4294967293
+expect_equal "$(subids release web --expect 4294836224-4294836224)" "4294836224-4294836224 4"
 
 # Makes one of each change to a pool whose highest IDs are free.
 change_and_list() {

@@ -1,5 +1,6 @@
 #!/bin/sh
-# Runs import, check and export with subuid files of 65,000 entries, on an empty pool and full ones.
+# Runs import, check, export and confirm with subuid files of 65,000 entries, on an empty pool and
+# full ones.
 set -eu
 
 # Each command needs a few tenths of a second, unless its work grows faster than its input. This
@@ -66,6 +67,13 @@ expect_conflicts low second
 quarantine='"quarantined":{"tenant":\1,"released_at":"2020-01-01T00:00:00Z","is_confirmed":false}'
 sed -i "s/\"leased\": *\(\"[^\"]*\"\)/$quarantine/" pool.json
 expect_conflicts mixed quarantined
+expect_exit 1 confirm t65000 4259840000-4259905535 0 --subuid rising
+grep -q 'line 65000: ' errors
+head -c -2 rising > cut
+expect_exit 2 confirm t65000 4259840000-4259905535 0 --subuid cut
+grep -q 'line 65000 .* final newline is missing' errors
+sed '$d' rising > fresh
+expect_exit 0 confirm t65000 4259840000-4259905535 0 --subuid fresh
 
 # Entries go between the leases that are there.
 new_pool
