@@ -1,7 +1,7 @@
 # Notes
 
 ## Open questions
-- Should a shrink print the release that it makes? The ticket only says that it "gives up" the highest IDs. They may still own files, so by rule 3 they're released into quarantine, and not freed. The ticket has `resize` print just the lease's line, so for now the range and number to confirm have to be read from `list`.
+None.
 
 ## Rules that must always hold
 1. No ID that I hold is reserved, outside the pool, or held by another tenant.
@@ -29,9 +29,11 @@
 - A tenant's name can't be empty, or have a space, a colon or a control character. Names are compared exactly. One that begins with `-` has to come after `--` on the command line.
 - `allocate` exits with 2 for a name that begins with `#`, even one that holds a range. The other commands and the library accept such a name.
 - `list`, `check`, `export`, a refusal and an `init` that finds a file sync the state file's folder before they report, in case a killed command didn't. If that fails, they exit with 5.
+- Where that folder can't be synced at all, as when the disk doesn't support it or the user can't read the folder, commands go on and don't say so. Rule 6 then rests on the disk.
+- A change waits for its turn with no time limit. After a killed save, anyone who can read the hidden `.saving~` file that's left can lock it, and hold up every change.
 - A tenant holds one range at a time, and is refused another, even of the same size.
 - Quarantine applies to the tenant that released the range too, since a new container may have an old one's name. So a lease can't grow back into what it gave up until that quarantine has ended.
-- Each shrink makes a quarantine of its own, in that tenant's name and with the next release number. No other resize takes a number.
+- Each shrink makes a quarantine of its own, in that tenant's name and with the next release number. No other resize takes a number. A shrink prints only the lease's line, so that a script can put it in the subuid file.
 - A resize that lacks room exits with 1, even if quarantined space would make it fit. Its `at most N` is the lease's own size if the next ID isn't free.
 - A resize to the same size leaves the pool exactly as it was, but still needs a state file that it could change.
 - With `--expect`, another range is reported ahead of a lack of room or of release numbers. A tenant that holds nothing is refused as it is without the option, so a retry of a `release` that worked exits with 1.

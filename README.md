@@ -52,13 +52,17 @@ If you find leftover files after you've confirmed, `withdraw TENANT RANGE NUMBER
 
 Codes 1 to 4 and 7 mean that nothing changed. After a crash or a failing disk, `list` shows whether the change was made. Commands that change the same file take turns. With all 32-bit IDs leased in ranges of 65,536, the file has 7 MB and a command takes under a tenth of a second.
 
+Keep the state file in a folder that can be synced. Where the disk doesn't support that, or you can't read the folder, commands can still exit with 0, and don't warn you that a power loss may undo what they reported. A real I/O error is exit 5.
+
+A killed save may leave a hidden `.saving~` file beside the state file, with the same mode, usually 644. Any process that can read it can lock it, and every change then waits until it lets go, though `list` still works. So keep other users out of that folder.
+
 The host's clock is trusted. If it's behind at a release, the wait is shortened by that much once it's corrected, and may be over at once. If it's ahead while anything is allocated, imported, grown or reserved, a confirmed range can leave quarantine early, and for good. A confirmation is needed whatever the clock says.
 
 A pool isn't tied to one file, so it's up to you to keep it in one. Symbolic links to it are fine. A file with a second hard link can be listed but not changed, since a save would leave the old pool under the other name, and both would give out the same IDs. Remove the other link to go on (`find DIR -samefile FILE` finds it). A copy of the file can't be noticed, and nor can a link that's made while a change is being saved, so never use a copy or an old backup, which would give out the same IDs and release numbers again.
 
 ## Resizing a lease
 
-`resize TENANT COUNT` keeps a tenant's first ID, so its files keep their owners, and gives it exactly COUNT IDs. It prints the lease's new line. The same COUNT changes nothing.
+`resize TENANT COUNT` keeps a tenant's first ID, so its files keep their owners, and gives it exactly COUNT IDs. It prints only the lease's new line, even after a shrink, so that a script can put it in the subuid file. The same COUNT changes nothing.
 
 ```console
 $ subids -s sizes.json init 100000-999999 --wait 7d --reserve 300000-300999
