@@ -261,9 +261,11 @@ These hold once the arguments have been parsed. A wrong command line, or a reque
 - Any other change reads the pool, then reads the clock, and saves just what the library makes of the request. `list`, `check`, `export` and a refused command save nothing.
 - A change prints nothing on standard output, and doesn't exit with 0, until its save has succeeded.
 - `allocate` and `resize` print the range that the tenant has in the saved pool. `release` prints the range that it held. The range and number from `release` or `withdraw` name that tenant's unconfirmed quarantine in the saved pool.
-- Exit 1, 3 or 4 means that the library refused the request, or that `export` named a tenant with no range. 3 and 4 are as in the table.
+- Exit 1, 3 or 4 means that the library refused the request, that `--expect` or `--subuid` stopped it, or that `export` named a tenant with no range. 3 and 4 are as in the table.
 - Exit 2 means that the subuid file was refused before any change began, 6 that only the output was lost, and 7 that `check` printed something.
-- `import` and `check` only read the subuid file, and drop none of its entries. If a line isn't an entry, a comment or empty, they stop.
+- `import`, `check` and `confirm --subuid` only read the subuid file, and drop none of its entries. If a line isn't an entry, a comment or empty, or the file ends in the middle of a line, they stop.
+- `confirm --subuid` saves nothing if an entry that it read has an ID in its range. The option refuses only a confirmation that the library accepted, and names the first such entry.
+- With `--expect`, the pool is changed only if the tenant held exactly that range in the pool that was read for the change. The option never refuses that range, or a resize whose lease begins at FIRST and has COUNT IDs. Its refusal names the range that's held.
 - `import` prints the library's counts. For a conflict, it names a line that has that entry.
 - `check` finds no difference if every lease is in the file and an import would succeed and add nothing, and only then. It never exits with 0 otherwise.
 - `list` has a line for each reservation, lease, unfinished quarantine and free range, lowest first. The free ranges are exactly what could be allocated. No ID of the pool is left out, and only reservations overlap.
@@ -274,6 +276,7 @@ No index or sum in the library or the command can go out of range.
 
 - **Some of what's printed is only tested.** For `list`, it's proved which ranges get a line, but not what the line says, such as its status or release number. For `check`, it's proved whether it prints anything, but not which lines. Nothing is proved of the lines from `export`, or of the words of a message, such as `at most N`.
 - **Reading a name and a range from a line of a subuid file is only tested.**
+- **A subuid file is read once,** before the command waits for its turn at the state file. A line that's added after that isn't seen.
 - **They're about one pool.** A copy, a backup or a hand-edited file can give out the same IDs and numbers again. So can `Pool.restore`, if it's given old fields.
 - **They trust Stet's standard library** to parse the arguments, read the clock, and read and sync files. They trust it to save all or nothing, one command at a time.
 - **They don't say that a command succeeds.** One that could never read or save its file, and always exited with 5, would satisfy them.
@@ -282,6 +285,7 @@ No index or sum in the library or the command can go out of range.
 
 - That a valid command succeeds, how its arguments are parsed, the words of its messages, and the printed lines named above. Generated requests are run through the library and through the command, and every answer and listing is compared with a model that tracks every ID.
 - Which lines of a subuid file are valid and what they mean, that the message names the first bad line, and that a repeated conflict is named by its first line.
+- That `resize --expect` exits with 1 for a lease that has COUNT IDs but doesn't begin at FIRST.
 - That a repeated option, or a help flag after a command's name, exits with 2.
 - That a state file from before releases were numbered opens with the right numbers, and that `init` exits with 2 when it would leave ID 0 free.
 - That a kill, a power loss or a failing disk leaves the old state or the new one, and that what `list`, a refusal or a repeated command reports after a kill survives a power loss. These run on a simulated disk.
