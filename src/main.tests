@@ -16,10 +16,39 @@ fn failed(exit_code: u8, message: Str) -> CommandResult {
   CommandResult { exit_code, stderr: "subids: {message}\n" }
 }
 
+fn differs(lines: [Text]) -> CommandResult {
+  CommandResult { exit_code: 7, stdout: as_lines(lines) }
+}
+
+fn no_room_above(count: Int) -> CommandResult {
+  failed(1, "there's room for at most {count}, and quarantined space wouldn't make it fit")
+}
+
+fn holds_other(range: Str) -> CommandResult {
+  failed(1, "that tenant holds {range}, which isn't the expected range")
+}
+
+fn host_time() -> Moment { scenarios.main_host().run_function(() => Clock.now()) }
+
+fn saved_release_time(block: Int) -> Moment {
+  saved = json.parse(scenarios.read_file("pool.json") else panic("there's no state file"))
+  saved.at("blocks").item(block).at("status").at("quarantined").at("released_at").decode<Moment>()
+}
+
+// Runs a scene, and expects it to leave the state file exactly as it was.
+fn without_saving(scene: fn()) {
+  before = scenarios.read_file("pool.json")
+  scene()
+  expect scenarios.read_file("pool.json") == before
+}
+
+// Runs a scene on a machine that has no state file yet.
+fn with_machine(scene: fn()) { scenarios.run(main, autostart: false, scene) }
+
 // Runs a scene on a pool of 100-199, in which 100-109 is reserved, db holds 110-129, and web has
 // just released 130-159. The file `subuid` has db's lease and two new entries.
 fn with_pool(scene: fn()) {
-  scenarios.run(main, autostart: false, () => {
+  with_machine(() => {
     scenarios.write_file("subuid", "ann:190:5\ndb:110:20\nmail:165:5\n")
     expect subids("init 100-199 --wait 1h --reserve 100-109") == printed("")
     expect subids("allocate db 20") == printed("db:110:20\n")
@@ -48,7 +77,7 @@ test "a range is reused once it has waited and been confirmed, in either order" 
 }
 
 test "a confirmation that's repeated late doesn't clear a later release" with scenarios {
-  scenarios.run(main, autostart: false, () => {
+  with_machine(() => {
     expect subids("init 100000-165535 --wait 0s") == printed("")
     expect subids("allocate db 65536") == printed("db:100000:65536\n")
     expect subids("release db") == printed("100000-165535 1\n")
@@ -93,13 +122,14 @@ test "a lease grows up to its neighbor, and a script can retry" with scenarios {
       \{"range": "300000-300999", "status": "reserved"}
     ]}
     """
-  scenarios.run(main, autostart: false, () => {
+  with_machine(() => {
     scenarios.write_file("pool.json", pool)
     expect subids("resize web 131072") == printed("web:100000:131072\n")
-    saved = scenarios.read_file("pool.json")
-    expect subids("resize web 131072") == printed("web:100000:131072\n")
-    expect subids("resize db 68929") == no_room_above(68928)
-    expect scenarios.read_file("pool.json") == saved
+    without_saving(() => {
+      expect subids("resize web 131072") == printed("web:100000:131072\n")
+      expect subids("resize db 68929") == no_room_above(68928)
+    })
+
     expect subids("list").stdout.lines() == [
       "100000-231071 131072 leased web",
       "231072-296607 65536 leased db",
@@ -108,10 +138,6 @@ test "a lease grows up to its neighbor, and a script can retry" with scenarios {
       "301000-999999 699000 free",
     ]
   })
-}
-
-fn no_room_above(count: Int) -> CommandResult {
-  failed(1, "there's room for at most {count}, and quarantined space wouldn't make it fit")
 }
 
 test "a lease grows over a quarantine that has ended, up to one that hasn't" with scenarios {
@@ -124,7 +150,7 @@ test "a lease grows over a quarantine that has ended, up to one that hasn't" wit
         "released_at": "2100-01-01T00:00:00.000Z", "is_confirmed": true, "number": 2}}}
     ]}
     """
-  scenarios.run(main, autostart: false, () => {
+  with_machine(() => {
     scenarios.write_file("pool.json", pool)
     expect subids("resize web 150001")
       == failed(1, "there's room for at most 150000, but quarantined space would make it fit")
@@ -155,15 +181,16 @@ test "a confirmation is refused while the subuid file gives out its IDs" with sc
         "released_at": "2020-01-01T00:00:00.000Z", "is_confirmed": false, "number": 1}}}
     ]}
     """
-  scenarios.run(main, autostart: false, () => {
+  with_machine(() => {
     scenarios.write_file("pool.json", pool)
     scenarios.write_file("stale", "# host\nweb:100:10\nold:199:5\nweb:100:100\n")
     scenarios.write_file("fresh", "web:100:10\n#web:100:100\nann:200:5\n")
     refusal = failed(1, "line 3: old:199:5 still has IDs in that range")
-    expect subids("confirm web 110-199 1 --subuid stale") == refusal
-    expect subids("confirm web 110-199 2 --subuid stale")
-      == failed(1, "that range's quarantine has another release number")
-    expect scenarios.read_file("pool.json") == pool
+    without_saving(() => {
+      expect subids("confirm web 110-199 1 --subuid stale") == refusal
+      expect subids("confirm web 110-199 2 --subuid stale")
+        == failed(1, "that range's quarantine has another release number")
+    })
 
     expect subids("confirm web 110-199 1 --subuid fresh") == printed("")
     expect subids("confirm web 110-199 1 --subuid stale") == refusal
@@ -172,19 +199,19 @@ test "a confirmation is refused while the subuid file gives out its IDs" with sc
 }
 
 test "with --expect, a late retry is refused and a prompt one changes nothing" with scenarios {
-  scenarios.run(main, autostart: false, () => {
+  with_machine(() => {
     expect subids("init 100-999 --wait 7d") == printed("")
     expect subids("allocate web 100") == printed("web:100:100\n")
     expect subids("resize web 200 --expect 100-199") == printed("web:100:200\n")
     expect subids("resize web 300 --expect 100-299") == printed("web:100:300\n")
 
-    before = scenarios.read_file("pool.json")
-    expect subids("resize web 200 --expect 100-199") == holds_other("100-399")
-    expect subids("resize web 300 --expect 100-299") == printed("web:100:300\n")
-    expect subids("resize web 300 --expect 101-399") == holds_other("100-399")
-    expect subids("resize web 9000 --expect 100-299") == holds_other("100-399")
-    expect subids("release web --expect 100-299") == holds_other("100-399")
-    expect scenarios.read_file("pool.json") == before
+    without_saving(() => {
+      expect subids("resize web 200 --expect 100-199") == holds_other("100-399")
+      expect subids("resize web 300 --expect 100-299") == printed("web:100:300\n")
+      expect subids("resize web 300 --expect 101-399") == holds_other("100-399")
+      expect subids("resize web 9000 --expect 100-299") == holds_other("100-399")
+      expect subids("release web --expect 100-299") == holds_other("100-399")
+    })
 
     release = "release web --expect 100-399"
     expect subids(release) == printed("100-399 1\n")
@@ -192,10 +219,6 @@ test "with --expect, a late retry is refused and a prompt one changes nothing" w
     expect subids("allocate web 300") == printed("web:400:300\n")
     expect subids(release) == holds_other("400-699")
   })
-}
-
-fn holds_other(range: Str) -> CommandResult {
-  failed(1, "that tenant holds {range}, which isn't the expected range")
 }
 
 test "export, check and release go by the new size" with scenarios {
@@ -221,7 +244,7 @@ test "a state file from before releases were numbered has number 0 for each" wit
         \{"tenant": "web", "released_at": "2100-01-01T00:00:00.000Z", "is_confirmed": true}}}
     ]}
     """
-  scenarios.run(main, autostart: false, () => {
+  with_machine(() => {
     scenarios.write_file("pool.json", old_file)
     expect subids("withdraw db 100000-165535 0") == printed("100000-165535 1\n")
     expect subids("list").stdout.lines() == [
@@ -235,7 +258,7 @@ test "a state file from before releases were numbered has number 0 for each" wit
 }
 
 test "a waiting period may be given in days, with several reservations" with scenarios {
-  scenarios.run(main, autostart: false, () => {
+  with_machine(() => {
     expect subids("init 0-9 --wait 7d --reserve 8-20 --reserve 0-1") == printed("")
     expect subids("list") == printed("0-1 2 reserved\n2-7 6 free\n8-20 13 reserved\n")
     expect subids("allocate web 6") == printed("web:2:6\n")
@@ -292,7 +315,7 @@ test "a host's file is taken over, and its IDs aren't given out again" with scen
     bob:296608:65536
 
     """
-  scenarios.run(main, autostart: false, () => {
+  with_machine(() => {
     scenarios.write_file("pool.json", pool)
     scenarios.write_file("subuid", subuid)
     expect subids("import subuid") == printed("added=2 present=0 ignored=2\n")
@@ -343,29 +366,25 @@ fn write_drifted_files() {
   scenarios.write_file("subuid", "{subuid}\n")
 }
 
-fn differs(lines: [Text]) -> CommandResult {
-  CommandResult { exit_code: 7, stdout: as_lines(lines) }
-}
-
 test "check prints the conflicts and new entries, and then the missing leases" with scenarios {
-  scenarios.run(main, autostart: false, () => {
+  with_machine(() => {
     write_drifted_files()
-    before = scenarios.read_file("pool.json")
-    expect subids("check subuid") == differs([
-      "new ann:1300:100",
-      "quarantined db:1200:100",
-      "leased x:1450:100",
-      "partial y:1990:20",
-      "second web:1600:10",
-      "clash q:1709:10",
-      "clash p:1700:10",
-      "new r:1540:20",
-      "missing mail:1400:100",
-    ])
-    expect subids("import subuid")
-      == failed(1, "line 4: db:1200:100 has the verdict quarantined, so nothing was imported")
-    expect subids("export ann") == failed(1, "that tenant holds no range")
-    expect scenarios.read_file("pool.json") == before
+    without_saving(() => {
+      expect subids("check subuid") == differs([
+        "new ann:1300:100",
+        "quarantined db:1200:100",
+        "leased x:1450:100",
+        "partial y:1990:20",
+        "second web:1600:10",
+        "clash q:1709:10",
+        "clash p:1700:10",
+        "new r:1540:20",
+        "missing mail:1400:100",
+      ])
+      expect subids("import subuid")
+        == failed(1, "line 4: db:1200:100 has the verdict quarantined, so nothing was imported")
+      expect subids("export ann") == failed(1, "that tenant holds no range")
+    })
   })
 }
 
@@ -380,12 +399,13 @@ test "check is silent while the file agrees, and notices a line that's left in" 
 
 test "allocate refuses a name that begins with #" with scenarios {
   with_pool(() => {
-    before = scenarios.read_file("pool.json")
-    expect subids("allocate '{each("#web", "#")}' 10") == failed(
-      2,
-      "TENANT: can't begin with #, which starts a comment in a subuid file (see --help)",
-    )
-    expect scenarios.read_file("pool.json") == before
+    without_saving(() => {
+      expect subids("allocate '{each("#web", "#")}' 10") == failed(
+        2,
+        "TENANT: can't begin with #, which starts a comment in a subuid file (see --help)",
+      )
+    })
+
     expect subids("allocate 'web#1' 10") == printed("web#1:160:10\n")
   })
 }
@@ -396,7 +416,7 @@ fn with_comment_name(scene: fn()) {
     \{"bounds": "4294900000-4294967294", "waiting_seconds": 604800, "next_number": 1,
       "blocks": [\{"range": "4294900000-4294965535", "status": \{"leased": "#top"}}]}
     """
-  scenarios.run(main, autostart: false, () => {
+  with_machine(() => {
     scenarios.write_file("pool.json", pool)
     scene()
   })
@@ -424,13 +444,13 @@ test "a lease whose name begins with # is always missing" with scenarios {
 test "a subuid file that's malformed or can't be read exits with 2" with scenarios {
   command = each("import", "check", "confirm web 130-159 1 --subuid")
   with_pool(() => {
-    before = scenarios.read_file("pool.json")
-    scenarios.write_file("bad", "db:1200:100\n\nb:01600:10\nc:1700\n")
-    expect subids("{command} bad") == failed(2, "line 3 isn't a valid NAME:FIRST:COUNT")
-    expect subids("{command} pool.json") == failed(2, "line 1 isn't a valid NAME:FIRST:COUNT")
-    expect subids("{command} gone") == failed(2, `"gone": no such file or folder`)
-    expect run_command("--state gone.json {command} bad").exit_code == 2
-    expect scenarios.read_file("pool.json") == before
+    without_saving(() => {
+      scenarios.write_file("bad", "db:1200:100\n\nb:01600:10\nc:1700\n")
+      expect subids("{command} bad") == failed(2, "line 3 isn't a valid NAME:FIRST:COUNT")
+      expect subids("{command} pool.json") == failed(2, "line 1 isn't a valid NAME:FIRST:COUNT")
+      expect subids("{command} gone") == failed(2, `"gone": no such file or folder`)
+      expect run_command("--state gone.json {command} bad").exit_code == 2
+    })
   })
 }
 
@@ -438,17 +458,12 @@ test "a subuid file that ends in the middle of a line exits with 2" with scenari
   command = each("import", "check", "confirm web 130-159 1 --subuid")
   last_line = each("bob:300:65", "bob:165536:655", "bob:16", "db:110:20", "# the end")
   with_pool(() => {
-    before = scenarios.read_file("pool.json")
-    scenarios.write_file("cut", "db:110:20\n{last_line}")
-    expect subids("{command} cut")
-      == failed(2, "line 2 may be cut short: the final newline is missing")
-    expect scenarios.read_file("pool.json") == before
+    without_saving(() => {
+      scenarios.write_file("cut", "db:110:20\n{last_line}")
+      expect subids("{command} cut")
+        == failed(2, "line 2 may be cut short: the final newline is missing")
+    })
   })
-}
-
-fn saved_release_time(block: Int) -> Moment {
-  saved = json.parse(scenarios.read_file("pool.json") else panic("there's no state file"))
-  saved.at("blocks").item(block).at("status").at("quarantined").at("released_at").decode<Moment>()
 }
 
 test "a refused command says why, and leaves the file as it was" with scenarios {
@@ -484,9 +499,7 @@ test "a refused command says why, and leaves the file as it was" with scenarios 
     ("init 1-9 --wait 1h", failed(5, `"pool.json": it already exists`)),
   )
   with_pool(() => {
-    before = scenarios.read_file("pool.json")
-    expect subids(command) == expected
-    expect scenarios.read_file("pool.json") == before
+    without_saving(() => { expect subids(command) == expected })
   })
 }
 
@@ -496,7 +509,7 @@ data Conditions { offsets: (Offset, Offset)?, lines: List<model.Line>? }
 type Steps = List<(Step, Conditions)> where it.size <= 12
 
 test "the command agrees with a record of every ID" (steps: Steps) with scenarios {
-  scenarios.run(main, autostart: false, () => {
+  with_machine(() => {
     expect subids("init 2-13 --wait 2h") == printed("")
     var expected = Model.new(host_time())
     opening = model.opening.map(step => (step, Conditions { offsets: none, lines: none }))
@@ -624,9 +637,11 @@ test "an option that's given twice exits with 2, and no file is made or changed"
     ("--expect", "-s pool.json release --expect=110-129 db --expect 110-129"),
   )
   with_pool(() => {
-    before = scenarios.read_file("pool.json")
-    expect run_command(arguments) == failed(2, "{option} was given twice (see --help)")
-    expect scenarios.read_file("pool.json") == before and scenarios.read_file("new.json") is none
+    without_saving(() => {
+      expect run_command(arguments) == failed(2, "{option} was given twice (see --help)")
+    })
+
+    expect scenarios.read_file("new.json") is none
   })
 }
 
@@ -655,23 +670,22 @@ test "-h or --help anywhere after a command's name prints its usage as an error"
   )
   words = request.words().list()
   with_pool(() => {
-    before = scenarios.read_file("pool.json")
-    usage = subids("help {words[0]}").stdout
-    expect usage.starts_with("usage: subids {words[0]} ")
-    for at in 1..=words.size {
-      for flag in ["-h", "--help"] {
-        expect subids("{words[..at].join(" ")} {flag} {words[at..].join(" ")}")
-          == CommandResult { exit_code: 2, stderr: usage }
+    without_saving(() => {
+      usage = subids("help {words[0]}").stdout
+      expect usage.starts_with("usage: subids {words[0]} ")
+      for at in 1..=words.size {
+        for flag in ["-h", "--help"] {
+          expect subids("{words[..at].join(" ")} {flag} {words[at..].join(" ")}")
+            == CommandResult { exit_code: 2, stderr: usage }
+        }
       }
-    }
-
-    expect scenarios.read_file("pool.json") == before
+    })
   })
 }
 
 test "help that's asked for before a command's name is printed, with exit 0" with scenarios {
   arguments = each("--help", "-h", "-s pool.json --help release", "help", "help release")
-  scenarios.run(main, autostart: false, () => {
+  with_machine(() => {
     outcome = run_command(arguments)
     expect outcome == printed(outcome.stdout) and outcome.stdout.starts_with("usage: subids ")
   })
@@ -697,7 +711,7 @@ test "a number that's too large for any release is a wrong number" with scenario
 
 test "init refuses a pool that would give out ID 0, and makes no file" with scenarios {
   arguments = each("0-299999", "0-0", "0-299999 --reserve 1-99999")
-  scenarios.run(main, autostart: false, () => {
+  with_machine(() => {
     expect subids("init {arguments} --wait 7d") == failed(
       2,
       "the pool includes ID 0, which is root's, so reserve it or begin it higher (see --help)",
@@ -707,14 +721,14 @@ test "init refuses a pool that would give out ID 0, and makes no file" with scen
 }
 
 test "a pool may include ID 0 if any reservation does" with scenarios {
-  scenarios.run(main, autostart: false, () => {
+  with_machine(() => {
     expect subids("init 0-9 --wait 7d --reserve 5-6 --reserve 0-0 --reserve 8-9") == printed("")
     expect subids("allocate web 2") == printed("web:1:2\n")
   })
 }
 
 test "an existing pool may give out ID 0" with scenarios {
-  scenarios.run(main, autostart: false, () => {
+  with_machine(() => {
     scenarios.write_file("pool.json", `{"bounds": "0-9", "waiting_seconds": 0, "blocks": []}`)
     expect subids("allocate web 2") == printed("web:0:2\n")
   })
@@ -735,7 +749,7 @@ test "a missing or damaged state file stops every command" with scenarios {
     "confirm web 1-2 1 --subuid subuid",
     "withdraw web 1-2 1",
   )
-  scenarios.run(main, autostart: false, () => {
+  with_machine(() => {
     scenarios.write_file("subuid", "web:1:2\n")
     expect subids(command) == failed(5, `"pool.json": no such file or folder`)
     expect scenarios.read_file("pool.json") is none
@@ -838,7 +852,7 @@ test "a conflict that's reported after a crash survives a power loss" with scena
 
 test "a pool that a second init finds survives a power loss" with scenarios {
   operation = each(1..=max_operations)
-  scenarios.run(main, autostart: false, () => {
+  with_machine(() => {
     kill_at(operation, "--state pool.json init 1-9 --wait 1h")
     expect [printed(""), failed(5, `"pool.json": it already exists`)].has(
       subids("init 1-9 --wait 1h")
@@ -873,8 +887,6 @@ test "a power loss never undoes the file that a command found or left" with scen
     expect scenarios.read_file(state) == contents
   })
 }
-
-fn host_time() -> Moment { scenarios.main_host().run_function(() => Clock.now()) }
 
 test "a wait for the state file doesn't count toward a quarantine" with scenarios {
   with_pool(() => {
