@@ -5,7 +5,8 @@ import json
 import sim
 import tasks
 import server/scenarios { CommandResult, run_command }
-import ./helpers { as_lines }
+import ./helpers { as_lines, span }
+import ./pools { Block, Quarantine }
 import ./model { Answer, Model, Offset, Request, Step }
 
 fn subids(arguments: Str) -> CommandResult { run_command("--state pool.json {arguments}") }
@@ -56,6 +57,33 @@ fn with_pool(scene: fn()) {
     expect subids("release web") == printed("130-159 1\n")
     scene()
   })
+}
+
+const week = 7 * 24h
+
+// A wait that began at the first of these is over in every test, and at the second, in none.
+const long_ago = Moment.from_seconds(1_577_836_800)   // 2020-01-01
+const far_ahead = Moment.from_seconds(4_102_444_800)  // 2100-01-01
+
+// Writes a state file with these blocks. It's on one line, which a save never is, so that
+// `without_saving` notices even a save of the same pool.
+fn write_pool(bounds: Range, wait: WaitingPeriod, blocks: [Block], next_number: ReleaseNumber = 1) {
+  pool = Pool.restore(bounds, wait, blocks, next_number) else panic("the pool breaks a rule")
+  scenarios.write_file("pool.json", state_file.contents_for(pool).replace("\n", ""))
+}
+
+fn reserved(range: Range) -> Block { Block { range, status: :reserved } }
+
+fn leased(tenant: Tenant, range: Range) -> Block { Block { range, status: :leased(tenant) } }
+
+fn quarantined(
+  tenant: Tenant,
+  range: Range,
+  number: ReleaseNumber,
+  released_at: Moment,
+  is_confirmed: Bool,
+) -> Block {
+  Block { range, status: :quarantined(Quarantine { tenant, released_at, is_confirmed, number }) }
 }
 
 test "a range is reused once it has waited and been confirmed, in either order" with scenarios {
@@ -115,15 +143,12 @@ test "a withdrawn confirmation holds a range until the new number is confirmed" 
 }
 
 test "a lease grows up to its neighbor, and a script can retry" with scenarios {
-  pool = """
-    \{"bounds": "100000-999999", "waiting_seconds": 604800, "next_number": 1, "blocks": [
-      \{"range": "100000-165535", "status": \{"leased": "web"}},
-      \{"range": "231072-296607", "status": \{"leased": "db"}},
-      \{"range": "300000-300999", "status": "reserved"}
-    ]}
-    """
   with_machine(() => {
-    scenarios.write_file("pool.json", pool)
+    write_pool(span(100_000, 999_999), week, [
+      leased("web", span(100_000, 165_535)),
+      leased("db", span(231_072, 296_607)),
+      reserved(span(300_000, 300_999)),
+    ])
     expect subids("resize web 131072") == printed("web:100000:131072\n")
     without_saving(() => {
       expect subids("resize web 131072") == printed("web:100000:131072\n")
@@ -141,17 +166,17 @@ test "a lease grows up to its neighbor, and a script can retry" with scenarios {
 }
 
 test "a lease grows over a quarantine that has ended, up to one that hasn't" with scenarios {
-  pool = """
-    \{"bounds": "100000-999999", "waiting_seconds": 604800, "next_number": 3, "blocks": [
-      \{"range": "100000-165535", "status": \{"leased": "web"}},
-      \{"range": "165536-199999", "status": \{"quarantined": \{"tenant": "old",
-        "released_at": "2020-01-01T00:00:00.000Z", "is_confirmed": true, "number": 1}}},
-      \{"range": "250000-259999", "status": \{"quarantined": \{"tenant": "mail",
-        "released_at": "2100-01-01T00:00:00.000Z", "is_confirmed": true, "number": 2}}}
-    ]}
-    """
   with_machine(() => {
-    scenarios.write_file("pool.json", pool)
+    write_pool(
+      span(100_000, 999_999),
+      week,
+      [
+        leased("web", span(100_000, 165_535)),
+        quarantined("old", span(165_536, 199_999), 1, long_ago, is_confirmed: true),
+        quarantined("mail", span(250_000, 259_999), 2, far_ahead, is_confirmed: true),
+      ],
+      next_number: 3,
+    )
     expect subids("resize web 150001")
       == failed(1, "there's room for at most 150000, but quarantined space would make it fit")
     expect subids("resize mail 20000") == failed(1, "that tenant holds no range")
@@ -174,15 +199,16 @@ test "a shrink's IDs are reused once they've waited and been confirmed" with sce
 }
 
 test "a confirmation is refused while the subuid file gives out its IDs" with scenarios {
-  pool = """
-    \{"bounds": "100-999", "waiting_seconds": 0, "next_number": 2, "blocks": [
-      \{"range": "100-109", "status": \{"leased": "web"}},
-      \{"range": "110-199", "status": \{"quarantined": \{"tenant": "web",
-        "released_at": "2020-01-01T00:00:00.000Z", "is_confirmed": false, "number": 1}}}
-    ]}
-    """
   with_machine(() => {
-    scenarios.write_file("pool.json", pool)
+    write_pool(
+      span(100, 999),
+      0s,
+      [
+        leased("web", span(100, 109)),
+        quarantined("web", span(110, 199), 1, long_ago, is_confirmed: false),
+      ],
+      next_number: 2,
+    )
     scenarios.write_file("stale", "# host\nweb:100:10\nold:199:5\nweb:100:100\n")
     scenarios.write_file("fresh", "web:100:10\n#web:100:100\nann:200:5\n")
     refusal = failed(1, "line 3: old:199:5 still has IDs in that range")
@@ -301,10 +327,6 @@ test "export prints the leases, lowest first, or one tenant's" with scenarios {
 }
 
 test "a host's file is taken over, and its IDs aren't given out again" with scenarios {
-  pool = """
-    \{"bounds": "100000-999999", "waiting_seconds": 604800, "next_number": 1,
-      "blocks": [\{"range": "100000-165535", "status": "reserved"}]}
-    """
   subuid = """
     # made by useradd
     root:1000:1
@@ -316,7 +338,7 @@ test "a host's file is taken over, and its IDs aren't given out again" with scen
 
     """
   with_machine(() => {
-    scenarios.write_file("pool.json", pool)
+    write_pool(span(100_000, 999_999), week, [reserved(span(100_000, 165_535))])
     scenarios.write_file("subuid", subuid)
     expect subids("import subuid") == printed("added=2 present=0 ignored=2\n")
     expect subids("check subuid") == printed("")
@@ -338,17 +360,6 @@ test "a conflict that's repeated is named by its first line" with scenarios {
 
 // Writes a pool and a subuid file that have drifted apart in every way.
 fn write_drifted_files() {
-  pool = """
-    \{"bounds": "1000-1999", "waiting_seconds": 604800, "next_number": 3, "blocks": [
-      \{"range": "1000-1099", "status": "reserved"},
-      \{"range": "1100-1199", "status": \{"leased": "web"}},
-      \{"range": "1200-1299", "status": \{"quarantined": \{"tenant": "db",
-        "released_at": "2100-01-01T00:00:00.000Z", "is_confirmed": true, "number": 2}}},
-      \{"range": "1300-1399", "status": \{"quarantined": \{"tenant": "old",
-        "released_at": "2020-01-01T00:00:00.000Z", "is_confirmed": true, "number": 1}}},
-      \{"range": "1400-1499", "status": \{"leased": "mail"}}
-    ]}
-    """
   subuid = """
     # drifted
     ann:1300:100
@@ -362,7 +373,18 @@ fn write_drifted_files() {
     z:900:200
     r:1540:20
     """
-  scenarios.write_file("pool.json", pool)
+  write_pool(
+    span(1000, 1999),
+    week,
+    [
+      reserved(span(1000, 1099)),
+      leased("web", span(1100, 1199)),
+      quarantined("db", span(1200, 1299), 2, far_ahead, is_confirmed: true),
+      quarantined("old", span(1300, 1399), 1, long_ago, is_confirmed: true),
+      leased("mail", span(1400, 1499)),
+    ],
+    next_number: 3,
+  )
   scenarios.write_file("subuid", "{subuid}\n")
 }
 
@@ -412,12 +434,10 @@ test "allocate refuses a name that begins with #" with scenarios {
 
 // Runs a scene on a pool in which #top holds 65,536 IDs, near the highest that there are.
 fn with_comment_name(scene: fn()) {
-  pool = """
-    \{"bounds": "4294900000-4294967294", "waiting_seconds": 604800, "next_number": 1,
-      "blocks": [\{"range": "4294900000-4294965535", "status": \{"leased": "#top"}}]}
-    """
   with_machine(() => {
-    scenarios.write_file("pool.json", pool)
+    write_pool(span(4_294_900_000, 4_294_967_294), week, [
+      leased("#top", span(4_294_900_000, 4_294_965_535)),
+    ])
     scene()
   })
 }
@@ -729,7 +749,7 @@ test "a pool may include ID 0 if any reservation does" with scenarios {
 
 test "an existing pool may give out ID 0" with scenarios {
   with_machine(() => {
-    scenarios.write_file("pool.json", `{"bounds": "0-9", "waiting_seconds": 0, "blocks": []}`)
+    write_pool(span(0, 9), 0s, [])
     expect subids("allocate web 2") == printed("web:0:2\n")
   })
 }

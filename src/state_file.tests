@@ -3,6 +3,9 @@ import ./helpers { span }
 
 with Fs, Disk, FileInfo, FileControl = FakeDisk.new()
 
+// This is for the command's tests, which often begin with a pool that's already saved.
+pub fn contents_for(pool: Pool) -> Text { encode(pool) }
+
 // This is the format from before releases were numbered, with one block of each kind.
 const sample = """
   \{
