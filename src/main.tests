@@ -59,6 +59,44 @@ fn with_pool(scene: fn()) {
   })
 }
 
+// What a command does to its state file. One that quarantines IDs saves the time, so no two runs of
+// it leave the same file.
+type Effect = reads | creates | changes | quarantines
+
+// A sample of each command, for the tests that try them all, so a new command needs a row here.
+// Each can be run in `with_pool`, where allocate, reserve and import all want the IDs 165-169.
+table Sample | effect: Effect | arguments: Str {
+  init       | :creates       | "init 1-9 --wait=1h"
+  reserve    | :changes       | "reserve 165-169"
+  allocate   | :changes       | "allocate mail 30"
+  resize     | :quarantines   | "resize db 5"
+  release    | :quarantines   | "release db"
+  confirm    | :changes       | "confirm web 130-159 1"
+  withdraw   | :changes       | "withdraw web 130-159 1"
+  list       | :reads         | "list"
+  import     | :changes       | "import subuid"
+  check      | :reads         | "check subuid"
+  export     | :reads         | "export db"
+}
+
+fn samples(effects: [Effect]) -> List<Sample> {
+  Sample.all.filter(sample => effects.has(sample.effect))
+}
+
+fn Sample.state(self) -> Str {
+  if @effect is :creates { "new.json" } else { "pool.json" }
+}
+
+fn Sample.command_line(self) -> Text { "--state {@state()} {@arguments}" }
+
+test "every command that --help lists has a sample" with scenarios {
+  with_machine(() => {
+    rows = run_command("--help").stdout.lines().filter(line => line.starts_with("  "))
+    names = rows.map(row => row.trim().cut(' ').0).filter(name => not name.starts_with("-"))
+    expect names == Sample.all.map(sample => sample.name)
+  })
+}
+
 const week = 7 * 24h
 
 // A wait that began at the first of these is over in every test, and at the second, in none.
@@ -675,20 +713,7 @@ test "a request for a tenant named -h exits with 0 only if it's carried out" wit
 }
 
 test "-h or --help anywhere after a command's name prints its usage as an error" with scenarios {
-  request = each(
-    "init 1-9 --wait=1h",
-    "reserve 170-179",
-    "allocate mail 5",
-    "resize db 5",
-    "release db",
-    "confirm web 130-159 1",
-    "withdraw web 130-159 1",
-    "list",
-    "import subuid",
-    "check subuid",
-    "export db",
-  )
-  words = request.words().list()
+  words = each(Sample.all).arguments.words().list()
   with_pool(() => {
     without_saving(() => {
       usage = subids("help {words[0]}").stdout
@@ -755,20 +780,8 @@ test "an existing pool may give out ID 0" with scenarios {
 }
 
 test "a missing or damaged state file stops every command" with scenarios {
-  command = each(
-    "list",
-    "import subuid",
-    "check subuid",
-    "export",
-    "export web",
-    "reserve 1-2",
-    "allocate web 1",
-    "resize web 1",
-    "release web",
-    "confirm web 1-2 1",
-    "confirm web 1-2 1 --subuid subuid",
-    "withdraw web 1-2 1",
-  )
+  usual = samples([:reads, :changes, :quarantines]).map(sample => sample.arguments)
+  command = each(usual + ["export", "confirm web 130-159 1 --subuid subuid"])
   with_machine(() => {
     scenarios.write_file("subuid", "web:1:2\n")
     expect subids(command) == failed(5, `"pool.json": no such file or folder`)
@@ -783,15 +796,7 @@ test "a missing or damaged state file stops every command" with scenarios {
 
 test "a state file with two hard links isn't changed until one is removed" with scenarios {
   name = each("pool.json", "hard.json", "symbolic.json")
-  change = each(
-    "allocate mail 5",
-    "reserve 170-179",
-    "resize db 5",
-    "release db",
-    "confirm web 130-159 1",
-    "withdraw web 130-159 1",
-    "import subuid",
-  )
+  change = each(samples([:changes, :quarantines])).arguments
   with_pool(() => {
     listed = subids("list")
     scenarios.main_host().run_function(() => {
@@ -885,16 +890,8 @@ test "a pool that a second init finds survives a power loss" with scenarios {
 test "a power loss never undoes the file that a command found or left" with scenarios {
   set_time_limit(120s)
   operation = each(1..=max_operations)
-  (state, killed) = each(
-    ("new.json", "init 100-199 --wait 1h"),
-    ("pool.json", "reserve 170-179"),
-    ("pool.json", "allocate mail 5"),
-    ("pool.json", "resize db 5"),
-    ("pool.json", "release db"),
-    ("pool.json", "confirm web 130-159 1"),
-    ("pool.json", "withdraw web 130-159 1"),
-    ("pool.json", "import subuid"),
-  )
+  sample = each(samples([:creates, :changes, :quarantines]))
+  (state, killed) = (sample.state(), sample.arguments)
 
   // Depending on where the kill came, the repeat is a change, a refusal or a save of the same
   // bytes.
@@ -935,23 +932,17 @@ test "a wait for the state file doesn't count toward a quarantine" with scenario
   })
 }
 
-// `release` is tried apart, since it saves the time, and so no two runs leave the same file.
-table Use        | arguments: Str {
-  allocate       | "--state pool.json allocate mail 30"
-  allocate_other | "--state pool.json allocate cache 30"
-  reserve        | "--state pool.json reserve 165-169"
-  confirm        | "--state pool.json confirm web 130-159 1"
-  withdraw       | "--state pool.json withdraw web 130-159 1"
-  import         | "--state pool.json import subuid"
-  init           | "--state new.json init 1-9 --wait 1h"
-  init_other     | "--state new.json init 10-19 --wait 1h"
-  list           | "--state pool.json list"
-}
-
+// This compares files, so it leaves out the commands that quarantine IDs. test/concurrent.sh runs
+// those, and the next two tests run a resize that grows.
 test "two commands at once act as if one ran after the other" with scenarios {
   set_time_limit(120s)
-  (first, second) = (each(Use.all), each(Use.all))
-  with_pool(() => scenarios.check_concurrent(first.arguments, second.arguments))
+  commands = samples([:creates, :changes]).map(sample => sample.command_line()) + [
+    Sample.list.command_line(),
+    "--state pool.json allocate cache 30",
+    "--state new.json init 10-19 --wait 1h",
+  ]
+  (first, second) = (each(commands), each(commands))
+  with_pool(() => scenarios.check_concurrent(first, second))
 }
 
 test "a lease that grows takes turns with a command that wants the same IDs" with scenarios {
@@ -970,9 +961,10 @@ test "two resizes that expect the same range take turns" with scenarios {
   })
 }
 
+// This compares files, so each command that quarantines IDs has a test of its own below.
 test "a crash or a failing disk leaves the old state or the new one" with scenarios {
-  command = each(Use.allocate, Use.reserve, Use.confirm, Use.withdraw, Use.import, Use.init)
-  with_pool(() => scenarios.check_all_or_nothing(command.arguments))
+  sample = each(samples([:creates, :changes]))
+  with_pool(() => scenarios.check_all_or_nothing(sample.command_line()))
 }
 
 test "a crash or a failing disk leaves a lease at its old size or its new one" with scenarios {
@@ -987,7 +979,7 @@ test "a crash or a failing disk never frees the IDs that a shrink gives up" with
   probe = "--state pool.json resize db 21"
   with_pool(
     () => scenarios.check_all_or_nothing(
-      "--state pool.json resize db 5",
+      Sample.resize.command_line(),
       reads: [probe],
       ignored_files: ["pool.json"],
     )
@@ -999,7 +991,7 @@ test "a crash or a failing disk leaves a range either leased or quarantined" wit
   probe = "--state pool.json allocate mail 90"
   with_pool(
     () => scenarios.check_all_or_nothing(
-      "--state pool.json release db",
+      Sample.release.command_line(),
       reads: [probe],
       ignored_files: ["pool.json"],
     )
