@@ -2,18 +2,21 @@
 
 import file_details
 import json
-import sim
 import tasks
 import server/scenarios { CommandResult, run_command }
 import ./helpers { as_lines, span }
 import ./pools { Block, Quarantine }
 import ./model { Answer, Model, Offset, Request, Step }
+import ./end_to_end/samples { Sample }
 
-fn subids(arguments: Str) -> CommandResult { run_command("--state pool.json {arguments}") }
+// A command has fewer file operations than this.
+pub const max_operations = 30
 
-fn printed(stdout: Str) -> CommandResult { CommandResult { stdout } }
+pub fn subids(arguments: Str) -> CommandResult { run_command("--state pool.json {arguments}") }
 
-fn failed(exit_code: u8, message: Str) -> CommandResult {
+pub fn printed(stdout: Str) -> CommandResult { CommandResult { stdout } }
+
+pub fn failed(exit_code: u8, message: Str) -> CommandResult {
   CommandResult { exit_code, stderr: "subids: {message}\n" }
 }
 
@@ -29,9 +32,9 @@ fn holds_other(range: Str) -> CommandResult {
   failed(1, "that tenant holds {range}, which isn't the expected range")
 }
 
-fn host_time() -> Moment { scenarios.main_host().run_function(() => Clock.now()) }
+pub fn host_time() -> Moment { scenarios.main_host().run_function(() => Clock.now()) }
 
-fn saved_release_time(block: Int) -> Moment {
+pub fn saved_release_time(block: Int) -> Moment {
   saved = json.parse(scenarios.read_file("pool.json") else panic("there's no state file"))
   saved.at("blocks").item(block).at("status").at("quarantined").at("released_at").decode<Moment>()
 }
@@ -44,11 +47,11 @@ fn without_saving(scene: fn()) {
 }
 
 // Runs a scene on a machine that has no state file yet.
-fn with_machine(scene: fn()) { scenarios.run(main, autostart: false, scene) }
+pub fn with_machine(scene: fn()) { scenarios.run(main, autostart: false, scene) }
 
 // Runs a scene on a pool of 100-199, in which 100-109 is reserved, db holds 110-129, and web has
 // just released 130-159. The file `subuid` has db's lease and two new entries.
-fn with_pool(scene: fn()) {
+pub fn with_pool(scene: fn()) {
   with_machine(() => {
     scenarios.write_file("subuid", "ann:190:5\ndb:110:20\nmail:165:5\n")
     expect subids("init 100-199 --wait 1h --reserve 100-109") == printed("")
@@ -56,44 +59,6 @@ fn with_pool(scene: fn()) {
     expect subids("allocate web 30") == printed("web:130:30\n")
     expect subids("release web") == printed("130-159 1\n")
     scene()
-  })
-}
-
-// What a command does to its state file. One that quarantines IDs saves the time, so no two runs of
-// it leave the same file.
-type Effect = reads | creates | changes | quarantines
-
-// A sample of each command, for the tests that try them all, so a new command needs a row here.
-// Each can be run in `with_pool`, where allocate, reserve and import all want the IDs 165-169.
-table Sample | effect: Effect | arguments: Str {
-  init       | :creates       | "init 1-9 --wait=1h"
-  reserve    | :changes       | "reserve 165-169"
-  allocate   | :changes       | "allocate mail 30"
-  resize     | :quarantines   | "resize db 5"
-  release    | :quarantines   | "release db"
-  confirm    | :changes       | "confirm web 130-159 1"
-  withdraw   | :changes       | "withdraw web 130-159 1"
-  list       | :reads         | "list"
-  import     | :changes       | "import subuid"
-  check      | :reads         | "check subuid"
-  export     | :reads         | "export db"
-}
-
-fn samples(effects: [Effect]) -> List<Sample> {
-  Sample.all.filter(sample => effects.has(sample.effect))
-}
-
-fn Sample.state(self) -> Str {
-  if @effect is :creates { "new.json" } else { "pool.json" }
-}
-
-fn Sample.command_line(self) -> Text { "--state {@state()} {@arguments}" }
-
-test "every command that --help lists has a sample" with scenarios {
-  with_machine(() => {
-    rows = run_command("--help").stdout.lines().filter(line => line.starts_with("  "))
-    names = rows.map(row => row.trim().cut(' ').0).filter(name => not name.starts_with("-"))
-    expect names == Sample.all.map(sample => sample.name)
   })
 }
 
@@ -780,7 +745,7 @@ test "an existing pool may give out ID 0" with scenarios {
 }
 
 test "a missing or damaged state file stops every command" with scenarios {
-  usual = samples([:reads, :changes, :quarantines]).map(sample => sample.arguments)
+  usual = Sample.with_effects([:reads, :changes, :quarantines]).map(sample => sample.arguments)
   command = each(usual + ["export", "confirm web 130-159 1 --subuid subuid"])
   with_machine(() => {
     scenarios.write_file("subuid", "web:1:2\n")
@@ -796,7 +761,7 @@ test "a missing or damaged state file stops every command" with scenarios {
 
 test "a state file with two hard links isn't changed until one is removed" with scenarios {
   name = each("pool.json", "hard.json", "symbolic.json")
-  change = each(samples([:changes, :quarantines])).arguments
+  change = each(Sample.with_effects([:changes, :quarantines])).arguments
   with_pool(() => {
     listed = subids("list")
     scenarios.main_host().run_function(() => {
@@ -826,174 +791,4 @@ test "a lease whose output is lost is still saved" with scenarios {
     expect process.wait_for_exit(1m) == 6
     expect subids("list").stdout.contains("160-164 5 leased mail\n")
   })
-}
-
-// A command has fewer file operations than this.
-const max_operations = 30
-
-// Runs a command, and kills it if it gets as far as this file operation.
-fn kill_at(operation: Int, command: Str) {
-  (_, killed) = sim.pause_at_file_operation(
-    operation,
-    1m,
-    () => run_command(command),
-    caller => sim.kill(caller),
-  )
-  if operation == max_operations { expect killed is none }  // So no operation was left out.
-}
-
-test "what's reported after a crash survives a power loss" with scenarios {
-  operation = each(1..=max_operations)
-  state = each("pool.json", "elsewhere/link.json")
-
-  // The allocation and the release are refused, and name any range of mail's.
-  report =
-    each("list", "allocate mail 41", "release mail --expect 1-1", "export mail", "check subuid")
-  with_pool(() => {
-    scenarios.main_host().run_function(() => {
-      io.make_folders("elsewhere")
-      file_details.make_symlink("../pool.json", "elsewhere/link.json")
-      io.sync("elsewhere")
-    })
-
-    kill_at(operation, "--state pool.json allocate mail 5")
-    reported = run_command("--state {state} {report}")
-    expect reported.exit_code != 5
-    scenarios.power_loss()
-    expect subids(report) == reported
-  })
-}
-
-test "a conflict that's reported after a crash survives a power loss" with scenarios {
-  operation = each(1..=max_operations)
-  with_pool(() => {
-    kill_at(operation, "--state pool.json allocate mail 5")
-    reported = subids("import subuid")
-    scenarios.power_loss()
-    expect subids("import subuid")
-      == if reported.exit_code == 0 { printed("added=0 present=3 ignored=0\n") } else { reported }
-  })
-}
-
-test "a pool that a second init finds survives a power loss" with scenarios {
-  operation = each(1..=max_operations)
-  with_machine(() => {
-    kill_at(operation, "--state pool.json init 1-9 --wait 1h")
-    expect [printed(""), failed(5, `"pool.json": it already exists`)].has(
-      subids("init 1-9 --wait 1h")
-    )
-    scenarios.power_loss()
-    expect subids("list") == printed("1-9 9 free\n")
-  })
-}
-
-test "a power loss never undoes the file that a command found or left" with scenarios {
-  set_time_limit(120s)
-  operation = each(1..=max_operations)
-  sample = each(samples([:creates, :changes, :quarantines]))
-  (state, killed) = (sample.state(), sample.arguments)
-
-  // Depending on where the kill came, the repeat is a change, a refusal or a save of the same
-  // bytes.
-  next = each(killed, "list")
-  with_pool(() => {
-    kill_at(operation, "--state {state} {killed}")
-    _ = run_command("--state {state} {next}")
-    contents = scenarios.read_file(state)
-    scenarios.power_loss()
-    expect scenarios.read_file(state) == contents
-  })
-}
-
-test "a wait for the state file doesn't count toward a quarantine" with scenarios {
-  with_pool(() => {
-    var releases_that_waited = 0
-    for operation in 1..=max_operations {
-      expect subids("allocate tenant{operation} 1").exit_code == 0
-
-      // Another command stalls for 5 s, which keeps the release waiting if it has the file by then.
-      started = host_time()
-      (_, finished) = sim.pause_at_file_operation(
-        operation,
-        5s,
-        () => subids("reserve {200 + operation}-300"),
-        _ => {
-          expect subids("release tenant{operation}").exit_code == 0
-          host_time()
-        },
-      )
-
-      some(ended) = finished else break
-      if ended - started >= 5s { releases_that_waited += 1 }
-      expect ended - 1s < saved_release_time(block: 2 + operation) <= ended
-    }
-
-    expect releases_that_waited > 0
-  })
-}
-
-// This compares files, so it leaves out the commands that quarantine IDs. test/concurrent.sh runs
-// those, and the next two tests run a resize that grows.
-test "two commands at once act as if one ran after the other" with scenarios {
-  set_time_limit(120s)
-  commands = samples([:creates, :changes]).map(sample => sample.command_line()) + [
-    Sample.list.command_line(),
-    "--state pool.json allocate cache 30",
-    "--state new.json init 10-19 --wait 1h",
-  ]
-  (first, second) = (each(commands), each(commands))
-  with_pool(() => scenarios.check_concurrent(first, second))
-}
-
-test "a lease that grows takes turns with a command that wants the same IDs" with scenarios {
-  rival = each("resize mail 20", "allocate cache 5", "reserve 165-169")
-  with_pool(() => {
-    expect subids("allocate mail 5") == printed("mail:160:5\n")
-    scenarios.check_concurrent("--state pool.json resize mail 20", "--state pool.json {rival}")
-  })
-}
-
-test "two resizes that expect the same range take turns" with scenarios {
-  resize = "--state pool.json resize --expect 160-164 mail"
-  with_pool(() => {
-    expect subids("allocate mail 5") == printed("mail:160:5\n")
-    scenarios.check_concurrent("{resize} 20", "{resize} {each(10, 20)}")
-  })
-}
-
-// This compares files, so each command that quarantines IDs has a test of its own below.
-test "a crash or a failing disk leaves the old state or the new one" with scenarios {
-  sample = each(samples([:creates, :changes]))
-  with_pool(() => scenarios.check_all_or_nothing(sample.command_line()))
-}
-
-test "a crash or a failing disk leaves a lease at its old size or its new one" with scenarios {
-  with_pool(() => {
-    expect subids("allocate mail 5") == printed("mail:160:5\n")
-    scenarios.check_all_or_nothing("--state pool.json resize mail 10")
-  })
-}
-
-test "a crash or a failing disk never frees the IDs that a shrink gives up" with scenarios {
-  // This is always refused. Its reason says how many IDs db holds, and that the next isn't free.
-  probe = "--state pool.json resize db 21"
-  with_pool(
-    () => scenarios.check_all_or_nothing(
-      Sample.resize.command_line(),
-      reads: [probe],
-      ignored_files: ["pool.json"],
-    )
-  )
-}
-
-test "a crash or a failing disk leaves a range either leased or quarantined" with scenarios {
-  // This is always refused. Its reason says whether db's range is in quarantine yet.
-  probe = "--state pool.json allocate mail 90"
-  with_pool(
-    () => scenarios.check_all_or_nothing(
-      Sample.release.command_line(),
-      reads: [probe],
-      ignored_files: ["pool.json"],
-    )
-  )
 }
