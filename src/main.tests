@@ -6,7 +6,6 @@ import tasks
 import server/scenarios { CommandResult, run_command }
 import ./helpers { as_lines, span }
 import ./pools { Block, Quarantine }
-import ./model { Answer, Model, Offset, Request, Step }
 import ./end_to_end/samples { Sample }
 
 // A command has fewer file operations than this.
@@ -20,7 +19,7 @@ pub fn failed(exit_code: u8, message: Str) -> CommandResult {
   CommandResult { exit_code, stderr: "subids: {message}\n" }
 }
 
-fn differs(lines: [Text]) -> CommandResult {
+pub fn differs(lines: [Text]) -> CommandResult {
   CommandResult { exit_code: 7, stdout: as_lines(lines) }
 }
 
@@ -28,7 +27,7 @@ fn no_room_above(count: Int) -> CommandResult {
   failed(1, "there's room for at most {count}, and quarantined space wouldn't make it fit")
 }
 
-fn holds_other(range: Str) -> CommandResult {
+pub fn holds_other(range: Str) -> CommandResult {
   failed(1, "that tenant holds {range}, which isn't the expected range")
 }
 
@@ -40,7 +39,7 @@ pub fn saved_release_time(block: Int) -> Moment {
 }
 
 // Runs a scene, and expects it to leave the state file exactly as it was.
-fn without_saving(scene: fn()) {
+pub fn without_saving(scene: fn()) {
   before = scenarios.read_file("pool.json")
   scene()
   expect scenarios.read_file("pool.json") == before
@@ -286,21 +285,6 @@ test "a state file from before releases were numbered has number 0 for each" wit
   })
 }
 
-test "a waiting period may be given in days, with several reservations" with scenarios {
-  with_machine(() => {
-    expect subids("init 0-9 --wait 7d --reserve 8-20 --reserve 0-1") == printed("")
-    expect subids("list") == printed("0-1 2 reserved\n2-7 6 free\n8-20 13 reserved\n")
-    expect subids("allocate web 6") == printed("web:2:6\n")
-    expect subids("release web") == printed("2-7 1\n")
-    expect subids("confirm web 2-7 1") == printed("")
-
-    scenarios.move_clock(7 * 24h - 1s)
-    expect subids("allocate db 1").exit_code == 4
-    scenarios.move_clock(1s)
-    expect subids("allocate db 1") == printed("db:2:1\n")
-  })
-}
-
 test "a listing shows every kind of range" with scenarios {
   with_pool(() => {
     expect subids("reserve 190-250") == printed("")
@@ -422,19 +406,6 @@ test "check is silent while the file agrees, and notices a line that's left in" 
   })
 }
 
-test "allocate refuses a name that begins with #" with scenarios {
-  with_pool(() => {
-    without_saving(() => {
-      expect subids("allocate '{each("#web", "#")}' 10") == failed(
-        2,
-        "TENANT: can't begin with #, which starts a comment in a subuid file (see --help)",
-      )
-    })
-
-    expect subids("allocate 'web#1' 10") == printed("web#1:160:10\n")
-  })
-}
-
 // Runs a scene on a pool in which #top holds 65,536 IDs, near the highest that there are.
 fn with_comment_name(scene: fn()) {
   with_machine(() => {
@@ -523,217 +494,6 @@ test "a refused command says why, and leaves the file as it was" with scenarios 
   )
   with_pool(() => {
     without_saving(() => { expect subids(command) == expected })
-  })
-}
-
-// What a step passes as --expect or --subuid, if its command has that option.
-data Conditions { offsets: (Offset, Offset)?, lines: List<model.Line>? }
-
-type Steps = List<(Step, Conditions)> where it.size <= 12
-
-test "the command agrees with a record of every ID" (steps: Steps) with scenarios {
-  with_machine(() => {
-    expect subids("init 2-13 --wait 2h") == printed("")
-    var expected = Model.new(host_time())
-    opening = model.opening.map(step => (step, Conditions { offsets: none, lines: none }))
-    for (step, given) in opening + steps {
-      if step is :wait(hours) { scenarios.move_clock(hours * 1h) }
-      for request in expected.begin(step) {
-        if request is :import(entries) {
-          scenarios.write_file("subuid", as_lines(entries.map(model.subuid_line)))
-          lines = expected.differences(entries)
-          expect subids("check subuid")
-            == if lines.is_empty() { printed("") } else { differs(lines) }
-          expect subids("export") == printed(as_lines(expected.leases().map(model.subuid_line)))
-        }
-
-        (option, refusal) = prepare_option(expected, request, given)
-        expect subids("{arguments_for(request)} {option}")
-          == (refusal else result_for(request, expected.answer(request)))
-      }
-
-      listed = subids("list")
-      expect listed.exit_code == 0 and to_the_hour(listed.stdout) == to_the_hour(expected.listing())
-    }
-  })
-}
-
-// Returns the request's option, and the refusal that the model says it causes, if any.
-fn prepare_option(expected: Model, request: Request, given: Conditions) -> (Text, CommandResult?) {
-  if request is :resize(name, _) | :release(name) and given.offsets is some(offsets) {
-    range = expected.near_lease(name, offsets)
-    count: Int? = if request is :resize(_, wanted) { wanted } else { none }
-    held = expected.unexpected_lease(name, count, range)
-    return ("--expect {range}", held.map(lease => holds_other("{lease}")))
-  }
-
-  if request is :confirm(_, _, _) and given.lines is some(lines) {
-    entries = lines.map(model.entry_for)
-    scenarios.write_file("subuid", as_lines(entries.map(model.subuid_line)))
-    refusal = expected.entry_in_the_way(request, entries)
-      .map(at => failed(1, "line {at + 1}: {entries[at]} still has IDs in that range"))
-    return ("--subuid subuid", refusal)
-  }
-
-  ("", none)
-}
-
-fn arguments_for(request: Request) -> Text {
-  match request {
-    :reserve(range) => "reserve {range.first}-{range.last}"
-    :allocate(name, count) => "allocate {name} {count}"
-    :resize(name, count) => "resize {name} {count}"
-    :release(name) => "release {name}"
-    :confirm(name, range, number) => "confirm {name} {range.first}-{range.last} {number}"
-    :withdraw(name, range, number) => "withdraw {name} {range.first}-{range.last} {number}"
-    :import(_) => "import subuid"
-  }
-}
-
-fn result_for(request: Request, answer: Answer) -> CommandResult {
-  match answer {
-    :done => printed("")
-    :range(range) | :shrunk(range, _, _) => {
-      (:allocate(name, count) | :resize(name, count)) =
-        request else panic("only an allocation or a resize is answered with a range")
-      printed("{name}:{range.first}:{count}\n")
-    }
-    :numbered(range, number) => printed("{range.first}-{range.last} {number}\n")
-    :imported(counts) =>
-      printed("added={counts.added} present={counts.present} ignored={counts.ignored}\n")
-    :refused(:conflict(finding)) => {
-      :import(entries) = request else panic("only an import has a conflict")
-      at = entries.find(finding.entry) else panic("a conflict is one of the entries")
-      failed(1, "line {at + 1}: {Refusal.conflict(finding)}")
-    }
-    :refused(:no_room) => failed(3, "{Refusal.no_room}")
-    :refused(:room_is_quarantined) => failed(4, "{Refusal.room_is_quarantined}")
-    :refused(refusal) => failed(1, "{refusal}")
-  }
-}
-
-// Each command takes a few milliseconds, and the model's clock only counts the waits.
-fn to_the_hour(listing: Str) -> List<List<Str>> {
-  listing.lines().map(line => line.split(' ').map(word => word.cut(':').0))
-}
-
-test "a wrong command line exits with 2" with scenarios {
-  command = each(
-    "",
-    "allocate mail 0",
-    "allocate mail 4294967296",
-    "allocate a:b 1",
-    "allocate '' 1",
-    "resize db",
-    "resize db 0",
-    "resize db 4294967296",
-    "resize a:b 1",
-    "resize db 5 --expect 129-110",
-    "release db --expect",
-    "release db --expect ''",
-    "reserve 5-4",
-    "reserve 0-4294967295",
-    "confirm web",
-    "confirm web 130-159 1 --subuid",
-    "confirm web 130-159 1 --subuid ''",
-    "import",
-    "check",
-    "export a:b",
-    "export ''",
-    "export db web",
-    "init 1-9",
-    "init 1-9 --wait=-1s",
-  )
-  with_pool(() => { expect subids(command).exit_code == 2 })
-}
-
-test "an option that's given twice exits with 2, and no file is made or changed" with scenarios {
-  (option, arguments) = each(
-    ("--wait", "-s new.json init 100000-999999 --wait 7d --wait 0s"),
-    ("--wait", "-s new.json init --wait=7d 100000-999999 --wait 7d"),
-    ("--state", "-s pool.json -s new.json init 1-9 --wait 7d"),
-    ("--state", "-s new.json --state=pool.json release db"),
-    ("--state", "-s new.json release db -s pool.json"),
-    ("--state", "release db -spool.json -spool.json"),
-    ("--subuid", "-s pool.json confirm web 130-159 1 --subuid subuid --subuid subuid"),
-    ("--expect", "-s pool.json resize db 5 --expect 110-119 --expect 110-129"),
-    ("--expect", "-s pool.json release --expect=110-129 db --expect 110-129"),
-  )
-  with_pool(() => {
-    without_saving(() => {
-      expect run_command(arguments) == failed(2, "{option} was given twice (see --help)")
-    })
-
-    expect scenarios.read_file("new.json") is none
-  })
-}
-
-test "a request for a tenant named -h exits with 0 only if it's carried out" with scenarios {
-  with_pool(() => {
-    expect subids("allocate -h 1").exit_code == 2
-    expect subids("allocate -- -h 1") == printed("-h:160:1\n")
-    expect subids("release -h").exit_code == 2
-    expect subids("release -- -h") == printed("160-160 2\n")
-  })
-}
-
-test "-h or --help anywhere after a command's name prints its usage as an error" with scenarios {
-  words = each(Sample.all).arguments.words().list()
-  with_pool(() => {
-    without_saving(() => {
-      usage = subids("help {words[0]}").stdout
-      expect usage.starts_with("usage: subids {words[0]} ")
-      for at in 1..=words.size {
-        for flag in ["-h", "--help"] {
-          expect subids("{words[..at].join(" ")} {flag} {words[at..].join(" ")}")
-            == CommandResult { exit_code: 2, stderr: usage }
-        }
-      }
-    })
-  })
-}
-
-test "help that's asked for before a command's name is printed, with exit 0" with scenarios {
-  arguments = each("--help", "-h", "-s pool.json --help release", "help", "help release")
-  with_machine(() => {
-    outcome = run_command(arguments)
-    expect outcome == printed(outcome.stdout) and outcome.stdout.starts_with("usage: subids ")
-  })
-}
-
-test "a release number that's missing, or isn't a whole number from 0 up, exits with 2"
-    with scenarios {
-  (command, number) = (each("confirm", "withdraw"), each("", "-1", "1.0", "one", "''"))
-  with_pool(() => {
-    expect subids("{command} web 130-159 {number}").exit_code == 2
-  })
-}
-
-test "a number that's too large for any release is a wrong number" with scenarios {
-  // These are 2^56 + 1 and 2^64 + 1, which would be web's number if they wrapped.
-  (command, number) =
-    (each("confirm", "withdraw"), each("72057594037927937", "18446744073709551617"))
-  with_pool(() => {
-    expect subids("{command} web 130-159 {number}")
-      == failed(1, "that range's quarantine has another release number")
-  })
-}
-
-test "init refuses a pool that would give out ID 0, and makes no file" with scenarios {
-  arguments = each("0-299999", "0-0", "0-299999 --reserve 1-99999")
-  with_machine(() => {
-    expect subids("init {arguments} --wait 7d") == failed(
-      2,
-      "the pool includes ID 0, which is root's, so reserve it or begin it higher (see --help)",
-    )
-    expect scenarios.read_file("pool.json") is none
-  })
-}
-
-test "a pool may include ID 0 if any reservation does" with scenarios {
-  with_machine(() => {
-    expect subids("init 0-9 --wait 7d --reserve 5-6 --reserve 0-0 --reserve 8-9") == printed("")
-    expect subids("allocate web 2") == printed("web:1:2\n")
   })
 }
 
