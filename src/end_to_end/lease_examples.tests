@@ -124,6 +124,25 @@ test "a shrink's IDs are reused once they've waited and been confirmed" with sce
   })
 }
 
+test "each command sees the quarantine that a shrink opens" with scenarios {
+  with_machine(() => {
+    blocks = [reserved(span(100, 109)), leased("web", span(110, 169)), leased("db", span(170, 189))]
+    write_pool(span(100, 199), week, blocks, next_number: 4)
+    scenarios.write_file("stale", "web:110:60\ndb:170:20\n")
+    expect subids("resize web 10 --expect 110-169") == printed("web:110:10\n")
+    expect subids("allocate mail 50")
+      == failed(4, "no gap is large enough, but quarantined space would make it fit")
+    expect subids("allocate mail 51")
+      == failed(3, "no gap is large enough, and quarantined space wouldn't make it fit")
+    expect subids("reserve 169-175")
+      == failed(1, "that overlaps 120-169, which is leased or in quarantine")
+    expect subids("resize web 500 --expect 110-169") == holds_other("110-119")
+    expect subids("withdraw web 120-169 4") == printed("120-169 5\n")
+    expect subids("confirm web 120-169 4 --subuid stale")
+      == failed(1, "that range's quarantine has another release number")
+  })
+}
+
 test "with --expect, a late retry is refused and a prompt one changes nothing" with scenarios {
   with_machine(() => {
     expect subids("init 100-999 --wait 7d") == printed("")

@@ -43,6 +43,23 @@ test "a missing or damaged state file stops every command" with scenarios {
   })
 }
 
+test "a state file whose leases overlap is damaged" with scenarios {
+  damaged = """
+    \{"bounds": "100-199", "waiting_seconds": 604800, "next_number": 1, "blocks": [
+      \{"range": "110-169", "status": \{"leased": "web"}},
+      \{"range": "169-189", "status": \{"leased": "db"}}
+    ]}
+    """
+  with_machine(() => {
+    scenarios.write_file("pool.json", damaged)
+    expect subids("allocate mail 5") == failed(
+      5,
+      "the state file is damaged: its ranges overlap, are out of order, leave the pool or repeat a "
+        + "tenant, or its next release number is too low",
+    )
+  })
+}
+
 test "a state file with two hard links isn't changed until one is removed" with scenarios {
   name = each("pool.json", "hard.json", "symbolic.json")
   change = each(Sample.with_effects([:changes, :quarantines])).arguments
