@@ -5,73 +5,13 @@ must only panic explicitly
 import cli
 import io
 import system
+import ./command_line { Command, Options }
 import ./conditions { Unmet }
-import ./ids { Count, Id, Range }
+import ./ids { Id, Range }
 import ./listing
-import ./pools { Entry, Finding, Pool, Refusal, Release, ReleaseNumber, Tenant, WaitingPeriod }
+import ./pools { Entry, Finding, Pool, Refusal, Release, Tenant }
 import ./state_file { Damaged, HardLinked }
 import ./subuid_file { BadFile }
-
-// Allocates ranges of subordinate user IDs, and quarantines the ones that are released.
-data Options {
-  state: cli.File,  // the file that keeps the pool between runs
-  command: Command,
-}
-  where not leaves_root_free(command),
-    "the pool includes ID 0, which is root's, so reserve it or begin it higher"
-
-type Command =
-  | init(pool: Range, Init)                    // create a pool of the IDs FIRST-LAST
-  | reserve(range: Range)                      // keep the IDs FIRST-LAST from ever being allocated
-  | allocate(tenant: NewTenant, count: Count)  // lease a range, and print it as TENANT:FIRST:COUNT
-  // grow a lease in place, or quarantine its highest IDs
-  | resize(tenant: Tenant, count: Count, Expect)
-  | release(tenant: Tenant, Expect)  // quarantine a tenant's range, and print FIRST-LAST NUMBER
-  // say that a release's files are gone
-  | confirm(tenant: Tenant, range: Range, number: Number, Confirm)
-  | withdraw(tenant: Tenant, range: Range, number: Number)  // undo that, and print a new number
-  | list  // print every range, with its size and status
-  | import(file: cli.File)  // lease the new entries of a subuid file, or none if any conflicts
-  | check(file: cli.File)  // print where a subuid file differs from the pool
-  | export(tenant: Tenant?)  // print every lease, or one tenant's, as TENANT:FIRST:COUNT
-
-// Only `allocate` asks this of a name, since a pool may already have a tenant that breaks it.
-type NewTenant = Tenant
-  where not it.starts_with("#"), "can't begin with #, which starts a comment in a subuid file"
-
-data Init {
-  wait: WaitingPeriod,   // the least time that a released range stays in quarantine, such as 168h
-  reserve: List<Range>,  // IDs that must never be allocated
-}
-
-data Expect {
-  range: Range?,  // refuse if the tenant holds any other range
-}
-
-data Confirm {
-  subuid: cli.File?,  // refuse if this subuid file gives anyone an ID in RANGE
-}
-
-// A release number as it's typed. One that's too large is still a whole number, so it's read as the
-// largest Size, which no quarantine has, and is refused as any other wrong number is.
-data Number { value: ReleaseNumber }
-
-Number is Shown, FromText {
-  misfit = "must be a whole number from 0 up"
-
-  fn text(self) -> Text { "{@value}" }
-
-  fn read(text: Str) -> Number? { Number { value: try text.parse_size_clamped() } }
-}
-
-fn leaves_root_free(command: Command) -> Bool {
-  command is :init(pool, init) and pool.has(0) and not init.reserve.any(range => range.has(0))
-}
-
-Options is cli.Cli { state as "-s --state FILE", command as "COMMAND" }
-Init is cli.Cli { wait as "--wait TIME", reserve as "--reserve FIRST-LAST" }
-Expect is cli.Cli { range as "--expect FIRST-LAST" }
-Confirm is cli.Cli { subuid as "--subuid FILE" }
 
 // Code 2 is for a wrong command line too.
 table Failure         | code: u8 {
@@ -89,7 +29,7 @@ data Conflict { line_number: Int, finding: Finding }
 
 // Carries out a command, and returns what to print. Any change has been saved by then.
 fn run(path: Path, command: Command) -> Text {
-  proved require not leaves_root_free(command)
+  proved require not command_line.leaves_root_free(command)
 
   // A change saves just what the library makes of the pool that was read, at a time since then.
   claim before state_file.encode(saved) {
@@ -325,18 +265,6 @@ fn report(failure: Failure, message: Str) -> u8 {
   io.report(failure.code, "subids: {system.unquoted_line(message)}")
 }
 
-// A -h after a command's name may be meant as a tenant, so it mustn't look like a success.
-fn report_usage(stop: cli.Error) -> u8 {
-  // Only the arguments tell `COMMAND -h` from `help COMMAND`.
-  has_help_flag = Env.args().any(argument => argument == "-h" or argument == "--help")
-  if stop.reason is :help and stop.command != "" and has_help_flag {
-    for line in stop.help { io.print_error("{line}") }
-    return 2
-  }
-
-  cli.report(stop)
-}
-
 fn main() -> u8 {
   // The command line is carried out once, and nothing else touches a file or prints a result.
   claim never uses files except [run]
@@ -370,9 +298,7 @@ fn main() -> u8 {
       and result <= 7
   }
 
-  options = cli.read<Options>("subids", reject_repeats: true, prints_help: false) catch e {
-    return report_usage(e)
-  }
+  options = command_line.read() catch e { return command_line.report_usage(e) }
 
   output = run(options.state.path(), options.command) catch e {
     return match e {
