@@ -6,10 +6,11 @@ import cli
 import io
 import system
 import ./command_line { Command, Options }
-import ./conditions { Unmet }
+import ./command_refusal { CommandRefusal }
+import ./conditions
 import ./ids { Id, Range }
 import ./listing
-import ./pools { Entry, Finding, Pool, Refusal, Release, Tenant }
+import ./pools { Entry, Pool, Refusal, Release, Tenant }
 import ./state_file { Damaged, HardLinked }
 import ./subuid_file { BadFile }
 
@@ -23,9 +24,6 @@ table Failure         | code: u8 {
   output_lost         | 6
   file_differs        | 7
 }
-
-// The library's refusal of an import, with the line that its entry is first on.
-data Conflict { line_number: Int, finding: Finding }
 
 // Carries out a command, and returns what to print. Any change has been saved by then.
 fn run(path: Path, command: Command) -> Text {
@@ -129,26 +127,22 @@ fn run(path: Path, command: Command) -> Text {
     }
   }
 
-  // A refusal is the library's own, and nothing was saved.
-  claim if fails Refusal(_) {
+  // A command is only refused for the reason that's given, and nothing was saved.
+  claim if fails CommandRefusal(reason) {
     io.update never returned _
       and io.save_new never called
       and last state_file.decode returned loaded
-      and if command is :export(some(tenant)) {
-        loaded.range_of(tenant) is none and fails Refusal(:holds_nothing)
-      } else {
-        last Clock.now returned now
-          and refusal_of(loaded, command, now) is some(refusal)
-          and fails Refusal(refusal)
-      }
-  }
-
-  // An option only stops a change for the reason that's given, and nothing was saved.
-  claim if fails Unmet(unmet) {
-    io.update never returned _
-      and io.save_new never called
-      and last state_file.decode returned loaded
-      and match unmet {
+      and match reason {
+        :library(refusal) => if command is :export(some(tenant)) {
+          loaded.range_of(tenant) is none and refusal is :holds_nothing
+        } else {
+          last Clock.now returned now and refusal_of(loaded, command, now) == refusal
+        }
+        :at_line(number, refusal) => last Clock.now returned now
+          and last subuid_file.read returned lines
+          and import_refusal(loaded, subuid_file.entries(lines), now) == refusal
+          and refusal is :conflict(finding)
+          and lines.has(subuid_file.Line { number, entry: finding.entry })
         :still_listed(line) => command is :confirm(_, range, _, confirm)
           and last Clock.now returned now
           and refusal_of(loaded, command, now) is none
@@ -165,19 +159,6 @@ fn run(path: Path, command: Command) -> Text {
       }
   }
 
-  claim if fails Conflict(conflict) {
-    io.update never returned _
-      and io.save_new never called
-      and last state_file.decode returned loaded
-      and last Clock.now returned now
-      and last subuid_file.read returned lines
-      and import_refusal(loaded, subuid_file.entries(lines), now) == :conflict(conflict.finding)
-      and lines.has(subuid_file.Line {
-        number: conflict.line_number,
-        entry: conflict.finding.entry,
-      })
-  }
-
   claim if fails BadFile(_) { io.update never called and io.save_new never called }
 
   match command {
@@ -186,15 +167,15 @@ fn run(path: Path, command: Command) -> Text {
       ""
     }
     :reserve(range) => {
-      state_file.update(path, (edit pool, now) => pool.reserve(range, now))
+      change_pool(path, (edit pool, now) => pool.reserve(range, now))
       ""
     }
     :allocate(tenant, count) => {
-      range = state_file.update(path, (edit pool, now) => pool.allocate(tenant, count, now))
+      range = change_pool(path, (edit pool, now) => pool.allocate(tenant, count, now))
       "{tenant}:{range.first}:{range.size()}\n"
     }
     :resize(tenant, count, expected) => {
-      range = state_file.update(path, (edit pool, now) => {
+      range = change_pool(path, (edit pool, now) => {
         held = pool.range_of(tenant)
         if not conditions.is_resized_already(held, expected.range, count) {
           conditions.check_expected(held, expected.range)
@@ -206,7 +187,7 @@ fn run(path: Path, command: Command) -> Text {
       "{tenant}:{range.first}:{range.size()}\n"
     }
     :release(tenant, expected) => {
-      release = state_file.update(path, (edit pool, now) => {
+      release = change_pool(path, (edit pool, now) => {
         conditions.check_expected(pool.range_of(tenant), expected.range)
         pool.release(tenant, now)
       })
@@ -215,7 +196,7 @@ fn run(path: Path, command: Command) -> Text {
     }
     :confirm(tenant, range, number, confirm) => {
       lines = if confirm.subuid is some(file) { subuid_file.read(file.path()) } else { [] }
-      state_file.update(path, (edit pool, _) => {
+      change_pool(path, (edit pool, _) => {
         // The library's refusal comes first. After either, the edited pool isn't saved.
         pool.confirm(tenant, Release { range, number: number.value })
         conditions.check_unlisted(range, lines)
@@ -225,7 +206,7 @@ fn run(path: Path, command: Command) -> Text {
     }
     :withdraw(tenant, range, number) => {
       named = Release { range, number: number.value }
-      release = state_file.update(path, (edit pool, now) => pool.withdraw(tenant, named, now))
+      release = change_pool(path, (edit pool, now) => pool.withdraw(tenant, named, now))
       "{release.range} {release.number}\n"
     }
     :list => listing.text(state_file.load(path), Clock.now())
@@ -234,30 +215,45 @@ fn run(path: Path, command: Command) -> Text {
       entries = subuid_file.entries(subuid_file.read(file.path()))
       listing.differences(state_file.load(path), entries, Clock.now())
     }
-    :export(tenant) => listing.exported(state_file.load(path), tenant)
+    :export(tenant) => listing.exported(state_file.load(path), tenant) catch Refusal(refusal) {
+      fail CommandRefusal.library(refusal)
+    }
   }
+}
+
+// Every change to a saved pool goes through here, which makes the library's refusal the command's.
+fn change_pool<T: Owned>(
+  path: Path,
+  change: pure fn(edit Pool, Moment) -> T fails Refusal | CommandRefusal,
+) -> T {
+  state_file.update(path, (edit pool, now) => {
+    change(edit pool, now) catch Refusal(refusal) { fail CommandRefusal.library(refusal) }
+  })
 }
 
 fn import_lines(path: Path, lines: [subuid_file.Line]) -> Text {
   entries = subuid_file.entries(lines)
-  counts = state_file.update(
-    path,
-    (edit pool, now) => pool.import_entries(entries, now),
-  ) catch Refusal(:conflict(finding)) {
-    line = lines.first_where(line => line.entry == finding.entry)
-      else panic("the conflict is one of the entries")
-    fail Conflict { line_number: line.number, finding }
-  }
+  counts = change_pool(path, (edit pool, now) => {
+    pool.import_entries(entries, now) catch refusal {
+      :conflict(finding) = refusal else fail refusal
+      line = lines.first_where(line => line.entry == finding.entry)
+        else panic("the conflict is one of the entries")
+      fail CommandRefusal.at_line(line.number, refusal)
+    }
+  })
 
   "added={counts.added} present={counts.present} ignored={counts.ignored}\n"
 }
 
-fn failure_for(refusal: Refusal) -> Failure {
-  match refusal {
-    :no_room => :no_room
-    :room_is_quarantined => :room_is_quarantined
-    :already_holds(_) | :in_use(_) | :holds_nothing | :not_in_quarantine => :refused
-    :wrong_number | :out_of_numbers | :conflict(_) | :cannot_grow(_) => :refused
+fn failure_for(reason: CommandRefusal) -> Failure {
+  match reason {
+    :library(refusal) => match refusal {
+      :no_room => :no_room
+      :room_is_quarantined => :room_is_quarantined
+      :already_holds(_) | :in_use(_) | :holds_nothing | :not_in_quarantine => :refused
+      :wrong_number | :out_of_numbers | :conflict(_) | :cannot_grow(_) => :refused
+    }
+    :at_line(_, _) | :still_listed(_) | :holds_other(_) => :refused
   }
 }
 
@@ -291,10 +287,9 @@ fn main() -> u8 {
           and command is :check(_)
           and text != "")
       and (result == 2) == (run failed BadFile(_))
-      and (result == 1 or result == 3 or result == 4)
-        == (run failed Refusal(_) or run failed Unmet(_) or run failed Conflict(_))
-      and (result == 3) == (run failed Refusal(:no_room))
-      and (result == 4) == (run failed Refusal(:room_is_quarantined))
+      and (result == 1 or result == 3 or result == 4) == (run failed CommandRefusal(_))
+      and (result == 3) == (run failed CommandRefusal(:library(:no_room)))
+      and (result == 4) == (run failed CommandRefusal(:library(:room_is_quarantined)))
       and result <= 7
   }
 
@@ -302,10 +297,7 @@ fn main() -> u8 {
 
   output = run(options.state.path(), options.command) catch e {
     return match e {
-      Refusal(refusal) => report(failure_for(refusal), "{refusal}")
-      Unmet(unmet) => report(:refused, "{unmet}")
-      Conflict(conflict) =>
-        report(:refused, "line {conflict.line_number}: {Refusal.conflict(conflict.finding)}")
+      CommandRefusal(reason) => report(failure_for(reason), "{reason}")
       BadFile(problem) => report(:bad_subuid_file, "{problem}")
       Damaged(damaged) => report(:bad_state_file, "the state file is damaged: {damaged.reason}")
       HardLinked(_) => report(

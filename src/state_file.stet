@@ -4,9 +4,9 @@ import file_details
 import io
 import json { Json }
 import time
-import ./conditions { Unmet }
+import ./command_refusal { CommandRefusal }
 import ./ids { Range }
-import ./pools { Block, Pool, Refusal, ReleaseNumber }
+import ./pools { Block, Pool, ReleaseNumber }
 
 type WaitingSeconds = time.Seconds where it >= 0s, "can't be negative"
 
@@ -69,15 +69,15 @@ pub fn load(path: Path) -> Pool {
 // the file doesn't count toward a quarantine. Fails with `HardLinked` if the file has another name.
 pub fn update<T: Owned>(
   path: Path,
-  change: pure fn(edit Pool, Moment) -> T fails Refusal | Unmet,
+  change: pure fn(edit Pool, Moment) -> T fails CommandRefusal,
 ) -> T {
   claim never uses files except [files.read, io.update, io.sync_parent]
   claim before io.update(file) { file == path and io.update never called }
   claim if succeeds { io.update returned _ }
-  claim if fails Refusal(_) or fails Unmet(_) { io.update never returned _ and is_synced(path) }
+  claim if fails CommandRefusal(_) { io.update never returned _ and is_synced(path) }
 
   // A sync before its turn would miss a save that was killed while it waited.
-  claim if fails Refusal(_) or fails Unmet(_) {
+  claim if fails CommandRefusal(_) {
     after decode returned _ { is_synced(path) }
   }
 
@@ -97,7 +97,7 @@ pub fn update<T: Owned>(
     encode(pool).into_bytes()
   }) catch e {
     // A refusal reports on the pool too, and may name a tenant's range.
-    if e is Refusal(_) | Unmet(_) { finish_last_save(path) }
+    if e is CommandRefusal(_) { finish_last_save(path) }
     fail e
   }
 

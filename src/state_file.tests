@@ -20,6 +20,16 @@ const sample = """
   }
   """
 
+// Makes all of these allocations in one update of the file `state`.
+fn allocate_each(requests: [(pools.Tenant, ids.Count)]) {
+  update(
+    "state",
+    (edit pool, now) => for (tenant, count) in requests {
+      _ = pool.allocate(tenant, count, now) catch refusal { fail CommandRefusal.library(refusal) }
+    },
+  )
+}
+
 test "the saved format is read" {
   pool = decode(sample)
   held = pools.Quarantine {
@@ -81,27 +91,20 @@ test "a file that breaks a rule is refused, and left as it is" {
   )
   damaged = sample.replace(good, bad)
   io.save("state", damaged)
-  expect update("state", (edit pool, now) => pool.reserve(span(1, 2), now)) fails Damaged { .. }
+  expect allocate_each([("mail", 1)]) fails Damaged { .. }
   expect io.read_text("state") == damaged
 }
 
 test "an update is saved, and a refused one isn't" {
   create("state", Pool.new(span(100, 199), 1h))
-  update("state", (edit pool, now) => _ = pool.allocate("web", 10, now))
-  expect update("state", (edit pool, now) => {
-    _ = pool.allocate("db", 10, now)
-    _ = pool.allocate("mail", 100, now)
-  }) fails Refusal.no_room
+  allocate_each([("web", 10)])
+  expect allocate_each([("db", 10), ("mail", 100)]) fails CommandRefusal.library(:no_room)
 
   expect load("state").blocks == [Block { range: span(100, 109), status: :leased("web") }]
 }
 
 test "a missing file isn't taken for an empty pool" {
-  expect update("state", (edit pool, now) => pool.reserve(span(1, 2), now)) fails io.Error {
-    reason: :missing,
-    ..,
-  }
-
+  expect allocate_each([("web", 1)]) fails io.Error { reason: :missing, .. }
   expect not io.exists("state")
 }
 
