@@ -11,12 +11,12 @@ pub fn check_unlisted(range: Range, lines: [Line]) fails CommandRefusal {
   }
 }
 
-// A tenant that holds nothing is left for the library to refuse.
-pub fn check_expected(held: Range?, expected: Range?) fails CommandRefusal {
-  if held is some(lease) and expected is some(range) and lease != range { fail :holds_other(lease) }
-}
-
-// Whether the lease is already what a resize of the expected range would make it.
-pub fn is_resized_already(held: Range?, expected: Range?, count: Count) -> Bool {
-  held is some(lease) and lease.first == expected?.first and lease.size() == count
+// The rule for --expect: a tenant that holds any other range is refused. One that holds nothing is
+// left for the library to refuse. A resize passes its `count`, and a release doesn't.
+pub fn check_expected(held: Range?, expected: Range?, count: Count? = none) fails CommandRefusal {
+  if held is some(lease) and expected is some(range) and lease != range {
+    // A prompt retry finds the lease as its first try left it, and so changes nothing.
+    is_retry = lease.first == range.first and lease.size() == count
+    if not is_retry { fail :holds_other(lease) }
+  }
 }

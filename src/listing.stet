@@ -1,7 +1,7 @@
-// Shows a pool as text.
+// Shows a pool, a lease or a release as text.
 
 import ./ids { Id, Range }
-import ./pools { Block, Entry, Pool, Refusal, Status, Tenant }
+import ./pools { Block, Entry, Pool, Refusal, Release, Status, Tenant }
 
 // A free range has no status.
 data Row { range: Range, status: Status? }
@@ -71,11 +71,16 @@ fn describe(status: Status, waiting_period: Duration) -> Text {
   }
 }
 
+pub fn subuid_line(entry: Entry) -> Text { "{entry}\n" }
+
+// These are the words that `confirm` and `withdraw` take after the tenant's name.
+pub fn release_line(release: Release) -> Text { "{release.range} {release.number}\n" }
+
 // Returns the line of a subuid file for each lease, lowest first, or for just one tenant's.
 pub fn exported(pool: Pool, only: Tenant?) -> Text fails Refusal {
-  tenant = only else return pool.leases().map(entry => "{entry}\n").join("")
+  tenant = only else return pool.leases().map(subuid_line).join("")
   range = pool.range_of(tenant) else fail :holds_nothing
-  "{Entry { tenant, range }}\n"
+  subuid_line(Entry { tenant, range })
 }
 
 // Returns a line for each entry that's a conflict or new, and then for each lease that has none.

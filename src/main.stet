@@ -172,19 +172,15 @@ fn run(path: Path, command: Command) -> Text {
     }
     :allocate(tenant, count) => {
       range = change_pool(path, (edit pool, now) => pool.allocate(tenant, count, now))
-      "{tenant}:{range.first}:{range.size()}\n"
+      listing.subuid_line(Entry { tenant, range })
     }
     :resize(tenant, count, expected) => {
       range = change_pool(path, (edit pool, now) => {
-        held = pool.range_of(tenant)
-        if not conditions.is_resized_already(held, expected.range, count) {
-          conditions.check_expected(held, expected.range)
-        }
-
+        conditions.check_expected(pool.range_of(tenant), expected.range, count)
         pool.resize(tenant, count, now).range
       })
 
-      "{tenant}:{range.first}:{range.size()}\n"
+      listing.subuid_line(Entry { tenant, range })
     }
     :release(tenant, expected) => {
       release = change_pool(path, (edit pool, now) => {
@@ -192,7 +188,7 @@ fn run(path: Path, command: Command) -> Text {
         pool.release(tenant, now)
       })
 
-      "{release.range} {release.number}\n"
+      listing.release_line(release)
     }
     :confirm(tenant, range, number, confirm) => {
       lines = if confirm.subuid is some(file) { subuid_file.read(file.path()) } else { [] }
@@ -207,7 +203,7 @@ fn run(path: Path, command: Command) -> Text {
     :withdraw(tenant, range, number) => {
       named = Release { range, number: number.value }
       release = change_pool(path, (edit pool, now) => pool.withdraw(tenant, named, now))
-      "{release.range} {release.number}\n"
+      listing.release_line(release)
     }
     :list => listing.text(state_file.load(path), Clock.now())
     :import(file) => import_lines(path, subuid_file.read(file.path()))
