@@ -228,8 +228,7 @@ pub fn Pool.allocate(edit self, tenant: Tenant, count: Count, now: Moment) -> Ra
 
   var blocks = @blocks_in_force(now)
   range = first_fit(@bounds, blocks, count) else {
-    without_quarantine = @blocks.filter(block => block.status is not :quarantined(_))
-    if first_fit(@bounds, without_quarantine, count) is none { fail :no_room }
+    if first_fit(@bounds, without_quarantines(@blocks), count) is none { fail :no_room }
     fail :room_is_quarantined
   }
 
@@ -273,10 +272,9 @@ pub fn Pool.release(edit self, tenant: Tenant, now: Moment) -> Release fails Ref
   }
 
   at = @blocks.find_where(block => block.is_leased_to(tenant)) else fail :holds_nothing
-  number = take_number(edit @next_number)
-  @blocks[at].status =
-    :quarantined(Quarantine { tenant, released_at: now, is_confirmed: false, number })
-  Release { range: @blocks[at].range, number }
+  quarantine = open_quarantine(edit @next_number, tenant, now)
+  @blocks[at].status = :quarantined(quarantine)
+  Release { range: @blocks[at].range, number: quarantine.number }
 }
 
 // Makes a tenant's lease exactly `count` IDs long, without moving its first. It grows only into
@@ -316,13 +314,10 @@ pub fn Pool.resize(edit self, tenant: Tenant, count: Count, now: Moment) -> Resi
   at = @blocks.find_where(block => block.is_leased_to(tenant)) else fail :holds_nothing
   held = @blocks[at].range
   if count == held.size() { return Resized { range: held, release: none } }
-  if count < held.size() {
-    @shrink(at, tenant, count, now)
-  } else {
-    @grow(held, tenant, count, now)
-  }
+  if count < held.size() { @shrink(at, tenant, count, now) } else { @grow(at, tenant, count, now) }
 }
 
+// Here and in `grow`, `at` is the position of the tenant's lease among the blocks.
 fn Pool.shrink(edit self, at: Size, tenant: Tenant, count: Count, now: Moment) -> Resized
     fails Refusal {
   proved require at < @blocks.size and @blocks[at].status == :leased(tenant)
@@ -331,26 +326,31 @@ fn Pool.shrink(edit self, at: Size, tenant: Tenant, count: Count, now: Moment) -
   held = @blocks[at].range
   kept = Range { first: held.first, last: held.first + count - 1 }
   given_up = Range { first: kept.last + 1, last: held.last }
-  number = take_number(edit @next_number)
-  quarantine = Quarantine { tenant, released_at: now, is_confirmed: false, number }
+  quarantine = open_quarantine(edit @next_number, tenant, now)
   @blocks[at].range = kept
   @blocks.insert(at + 1, Block { range: given_up, status: :quarantined(quarantine) })
-  Resized { range: kept, release: Release { range: given_up, number } }
+  Resized { range: kept, release: Release { range: given_up, number: quarantine.number } }
 }
 
-fn Pool.grow(edit self, held: Range, tenant: Tenant, count: Count, now: Moment) -> Resized
+fn Pool.grow(edit self, at: Size, tenant: Tenant, count: Count, now: Moment) -> Resized
     fails Refusal {
-  proved require @range_of(tenant) == held and count > held.size()
+  proved require at < @blocks.size and @blocks[at].status == :leased(tenant)
+  proved require count > @blocks[at].range.size()
 
-  claim succeeds == can_resize(old self, held, count, now)
+  spec old_range = (old @blocks)[at].range
+
+  claim succeeds == can_resize(old self, old_range, count, now)
   claim if fails { fails :cannot_grow(_) and identical(self, old self) }
-  claim if fails :cannot_grow(room) { is_room_for(room, old self, held, count, now) }
+  claim if fails :cannot_grow(room) { is_room_for(room, old self, old_range, count, now) }
   claim if succeeds {
-    result.range.first == held.first and result.range.size() == count and result.release is none
+    result.range.first == old_range.first
+      and result.range.size() == count
+      and result.release is none
   }
 
   claim if succeeds { grows(old self, self, tenant, result.range, now) }
 
+  held = @blocks[at].range
   var others = @blocks_in_force(now).filter(block => not block.is_leased_to(tenant))
   prove every block: Block {
     others.has(block)
@@ -367,11 +367,11 @@ fn Pool.grow(edit self, held: Range, tenant: Tenant, count: Count, now: Moment) 
   }
 
   if count > largest_count {
-    without_quarantine = others.filter(block => block.status is not :quarantined(_))
-    fits_later = count <= room_from(held.first, @bounds, without_quarantine)
+    lasting = without_quarantines(others)
+    fits_later = count <= room_from(held.first, @bounds, lasting)
     prove if extension(held, count) is some(added) {
       is_free_or_quarantined(self, added)
-        == is_clear(Range { first: held.first, last: added.last }, @bounds, without_quarantine)
+        == is_clear(Range { first: held.first, last: added.last }, @bounds, lasting)
     }
 
     fail :cannot_grow(Room { largest_count, fits_later })
@@ -502,10 +502,21 @@ fn Pool.find_quarantine(self, tenant: Tenant, release: Release) -> (Size, Quaran
 
 fn Block.is_leased_to(self, tenant: Str) -> Bool { @status is :leased(holder) and holder == tenant }
 
+// Begins the quarantine of IDs that a tenant gives up, under the next release number.
+fn open_quarantine(edit next: ReleaseNumber, tenant: Tenant, now: Moment) -> Quarantine
+    fails Refusal {
+  Quarantine { tenant, released_at: now, is_confirmed: false, number: take_number(edit next) }
+}
+
 fn take_number(edit next: ReleaseNumber) -> ReleaseNumber fails Refusal {
   if next == Size.largest() { fail :out_of_numbers }
   next += 1
   next - 1
+}
+
+// Returns the blocks that would be left if every quarantine ended, confirmed or not.
+fn without_quarantines(blocks: [Block]) -> List<Block> {
+  blocks.filter(block => block.status is not :quarantined(_))
 }
 
 fn first_fit(bounds: Range, blocks: [Block], count: Count) -> Range? {
