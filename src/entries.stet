@@ -85,14 +85,14 @@ pub data Imported { added: Size, present: Size, ignored: Size }
 
 // Leases each `new` entry exactly its IDs. If any entry is a conflict, it leases none of them.
 pub fn Pool.import_entries(edit self, entries: [Entry], now: Moment) -> Imported fails Refusal {
-  spec verdict_of = (old self).verdicts(entries, now)
+  spec expected_findings = (old self).verdicts(entries, now)
 
   claim fails == any entry in entries {
     verdict_for(old self, entries, entry, now) is not :present | :ignored | :new
   }
 
   claim if fails { identical(self, old self) }
-  claim if verdict_of.first_where(finding => finding.verdict.is_conflict) is some(first) {
+  claim if expected_findings.first_where(finding => finding.verdict.is_conflict) is some(first) {
     fails :conflict(first)
   }
 
@@ -127,9 +127,9 @@ pub fn Pool.import_entries(edit self, entries: [Entry], now: Moment) -> Imported
   }
 
   claim if succeeds {
-    result.added == verdict_of.count(finding => finding.verdict is :new)
-      and result.present == verdict_of.count(finding => finding.verdict is :present)
-      and result.ignored == verdict_of.count(finding => finding.verdict is :ignored)
+    result.added == expected_findings.count(finding => finding.verdict is :new)
+      and result.present == expected_findings.count(finding => finding.verdict is :present)
+      and result.ignored == expected_findings.count(finding => finding.verdict is :ignored)
   }
 
   findings = @verdicts(entries, now)

@@ -8,6 +8,8 @@ data Row { range: Range, status: Status? }
 
 // Returns a line for each block in force and each free range, lowest first.
 pub fn text(pool: Pool, now: Moment) -> Text {
+  // This repeats the body on purpose. What's proved of a listing is claimed of `rows`, and would
+  // say nothing of the text if a later edit left a row out here, or stopped using them.
   claim result == rows(pool, now).map(row => line(row, pool.waiting_period)).join("")
 
   rows(pool, now).map(row => line(row, pool.waiting_period)).join("")
@@ -63,10 +65,10 @@ fn describe(status: Status, waiting_period: Duration) -> Text {
   match status {
     :reserved => "reserved"
     :leased(tenant) => "leased {tenant}"
-    :quarantined(held) => {
-      confirmation = if held.is_confirmed { "confirmed" } else { "unconfirmed" }
-      ends = held.released_at + waiting_period
-      "quarantined {held.tenant} {confirmation} wait-ends={ends} release={held.number}"
+    :quarantined(quarantine) => {
+      confirmation = if quarantine.is_confirmed { "confirmed" } else { "unconfirmed" }
+      ends = quarantine.released_at + waiting_period
+      "quarantined {quarantine.tenant} {confirmation} wait-ends={ends} release={quarantine.number}"
     }
   }
 }

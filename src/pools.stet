@@ -164,7 +164,7 @@ pub fn Pool.restore(
       holders.add(tenant)
     }
 
-    if block.status is :quarantined(held) and held.number >= next_number { return none }
+    if block.status is :quarantined(quarantine) and quarantine.number >= next_number { return none }
   }
 
   Pool { bounds, waiting_period, blocks, next_number }
@@ -398,16 +398,16 @@ pub fn Pool.confirm(edit self, tenant: Tenant, release: Release) fails Refusal {
   claim if succeeds {
     @blocks
       == (old @blocks).map(
-        block => if block.range == release.range and block.status is :quarantined(held) {
-          Block { ..block, status: :quarantined(Quarantine { ..held, is_confirmed: true }) }
+        block => if block.range == release.range and block.status is :quarantined(quarantine) {
+          Block { ..block, status: :quarantined(Quarantine { ..quarantine, is_confirmed: true }) }
         } else {
           block
         }
       )
   }
 
-  (at, held) = @find_quarantine(tenant, release)
-  @blocks[at].status = :quarantined(Quarantine { ..held, is_confirmed: true })
+  (at, quarantine) = @find_quarantine(tenant, release)
+  @blocks[at].status = :quarantined(Quarantine { ..quarantine, is_confirmed: true })
 }
 
 // Makes a quarantine unconfirmed, and gives it the next release number, so that no confirmation
@@ -434,10 +434,14 @@ pub fn Pool.withdraw(edit self, tenant: Tenant, release: Release, now: Moment) -
   claim if succeeds {
     @blocks
       == (old @blocks).map(
-        block => if block.range == release.range and block.status is :quarantined(held) {
+        block => if block.range == release.range and block.status is :quarantined(quarantine) {
           Block {
             ..block,
-            status: :quarantined(Quarantine { ..held, is_confirmed: false, number: result.number }),
+            status: :quarantined(Quarantine {
+              ..quarantine,
+              is_confirmed: false,
+              number: result.number,
+            }),
           }
         } else {
           block
@@ -445,10 +449,10 @@ pub fn Pool.withdraw(edit self, tenant: Tenant, release: Release, now: Moment) -
       )
   }
 
-  (at, held) = @find_quarantine(tenant, release)
-  if @has_ended(held, now) { fail :not_in_quarantine }
+  (at, quarantine) = @find_quarantine(tenant, release)
+  if @has_ended(quarantine, now) { fail :not_in_quarantine }
   number = take_number(edit @next_number)
-  @blocks[at].status = :quarantined(Quarantine { ..held, is_confirmed: false, number })
+  @blocks[at].status = :quarantined(Quarantine { ..quarantine, is_confirmed: false, number })
   Release { ..release, number }
 }
 
@@ -468,7 +472,7 @@ pub fn Pool.blocks_in_force(self, now: Moment) -> List<Block> {
 
   @blocks.filter(block => match block.status {
     :reserved | :leased(_) => true
-    :quarantined(held) => not @has_ended(held, now)
+    :quarantined(quarantine) => not @has_ended(quarantine, now)
   })
 }
 
@@ -486,18 +490,18 @@ pub fn Pool.free_ranges(self, now: Moment) -> List<Range> {
 }
 
 // This subtracts the times, since adding a long period to one would be clamped, and so end early.
-fn Pool.has_ended(self, held: Quarantine, now: Moment) -> Bool {
-  held.is_confirmed and now - held.released_at >= @waiting_period
+fn Pool.has_ended(self, quarantine: Quarantine, now: Moment) -> Bool {
+  quarantine.is_confirmed and now - quarantine.released_at >= @waiting_period
 }
 
 // Returns the quarantine that a confirmation or a withdrawal names, and its block's position.
 fn Pool.find_quarantine(self, tenant: Tenant, release: Release) -> (Size, Quarantine)
     fails Refusal {
   at = @blocks.find_where(block => block.range == release.range) else fail :not_in_quarantine
-  :quarantined(held) = @blocks[at].status else fail :not_in_quarantine
-  if held.tenant != tenant { fail :not_in_quarantine }
-  if held.number != release.number { fail :wrong_number }
-  (at, held)
+  :quarantined(quarantine) = @blocks[at].status else fail :not_in_quarantine
+  if quarantine.tenant != tenant { fail :not_in_quarantine }
+  if quarantine.number != release.number { fail :wrong_number }
+  (at, quarantine)
 }
 
 fn Block.is_leased_to(self, tenant: Str) -> Bool { @status is :leased(holder) and holder == tenant }
@@ -568,7 +572,7 @@ pub spec fn is_sound(bounds: Range, blocks: [Block]) -> Bool {
 // No quarantine has this number or a higher one, and it isn't the 0 of an unnumbered release.
 spec fn is_unused(number: Int, blocks: [Block]) -> Bool {
   number >= 1 and every block in blocks {
-    if block.status is :quarantined(held) { held.number < number }
+    if block.status is :quarantined(quarantine) { quarantine.number < number }
   }
 }
 
@@ -580,9 +584,9 @@ spec fn can_coexist(a: Block, b: Block) -> Bool {
 
 // The block was released, its files are confirmed gone, and the whole waiting period has passed.
 pub spec fn is_reusable(block: Block, waiting_period: Duration, now: Moment) -> Bool {
-  block.status is :quarantined(held)
-    and held.is_confirmed
-    and now.micros() >= held.released_at.micros() + waiting_period.micros()
+  block.status is :quarantined(quarantine)
+    and quarantine.is_confirmed
+    and now.micros() >= quarantine.released_at.micros() + waiting_period.micros()
 }
 
 pub spec fn is_free(pool: Pool, range: Range, now: Moment) -> Bool {
@@ -604,14 +608,14 @@ spec fn stops_reserving(pool: Pool, block: Block, range: Range, now: Moment) -> 
 }
 
 spec fn is_quarantine_of(block: Block, tenant: Tenant, range: Range) -> Bool {
-  block.range == range and block.status is :quarantined(held) and held.tenant == tenant
+  block.range == range and block.status is :quarantined(quarantine) and quarantine.tenant == tenant
 }
 
 // The tenant, the range and the number are all those of this block's quarantine.
 spec fn is_named(block: Block, tenant: Tenant, release: Release) -> Bool {
   is_quarantine_of(block, tenant, release.range)
-    and block.status is :quarantined(held)
-    and held.number == release.number
+    and block.status is :quarantined(quarantine)
+    and quarantine.number == release.number
 }
 
 spec fn is_clear(range: Range, bounds: Range, blocks: [Block]) -> Bool {
@@ -658,13 +662,13 @@ spec fn shrinks(
   release: Release,
   now: Moment,
 ) -> Bool {
-  held = Quarantine { tenant, released_at: now, is_confirmed: false, number: release.number }
+  quarantine = Quarantine { tenant, released_at: now, is_confirmed: false, number: release.number }
   release.number == before.next_number
     and after.next_number == release.number + 1
     and every block: Block {
       after.blocks.has(block)
         == (block == Block { range: kept, status: :leased(tenant) }
-          or block == Block { range: release.range, status: :quarantined(held) }
+          or block == Block { range: release.range, status: :quarantined(quarantine) }
           or (before.blocks.has(block) and block.status != :leased(tenant)))
     }
 }

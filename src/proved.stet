@@ -1,6 +1,6 @@
 // The harms that must never happen, whatever requests follow one another and whatever the clock
-// says. Nothing calls these functions. They make the real calls, so that their claims can be
-// proved.
+// says. Each pub function states one, and nothing calls it. It makes the library's real calls, so
+// that its claim is proved of them. The private functions at the end are helpers that they share.
 
 import ./ids { Count, Id, Range }
 import ./listing
@@ -180,16 +180,16 @@ pub fn waiting_id_is_never_given(
 pub fn withdrawn_id_is_never_given(
   take pool: Pool,
   range: Range,
-  held: Quarantine,
+  quarantine: Quarantine,
   now: Moment,
   later: [Request],
   id: Id,
 ) -> Bool {
-  require pool.blocks.has(Block { range, status: :quarantined(held) })
+  require pool.blocks.has(Block { range, status: :quarantined(quarantine) })
 
   claim result
 
-  Quarantine { tenant, released_at, number, .. } = held
+  Quarantine { tenant, released_at, number, .. } = quarantine
   release = pool.withdraw(tenant, Release { range, number }, now) catch _ { return true }
   is_waiting = later.all(request => request.at < released_at + pool.waiting_period)
   is_kept_until_confirmed(pool, tenant, release, released_at, later, id)
@@ -200,11 +200,11 @@ pub fn withdrawn_id_is_never_given(
 pub fn number_is_never_given_twice(take pool: Pool, first: Request, later: [Request]) -> Bool {
   claim result
 
-  :numbered(given) = make(edit pool, first) else return true
+  :numbered(given) = carry_out(edit pool, first) else return true
   for request in later {
     invariant given.number < pool.next_number
 
-    if make(edit pool, request) is :numbered(other) and other.number == given.number {
+    if carry_out(edit pool, request) is :numbered(other) and other.number == given.number {
       return false
     }
   }
@@ -271,7 +271,7 @@ fn is_kept_until_confirmed(
     invariant pool.blocks.has(released(tenant, latest, released_at, is_confirmed: false))
 
     if request.action == :confirm(tenant, latest) { break }
-    match make(edit pool, request) {
+    match carry_out(edit pool, request) {
       :leased(ranges) => if includes(ranges, id) and release.range.has(id) { return false }
       :numbered(next) => if request.action == :withdraw(tenant, latest) { latest = next }
       :nothing => {}
@@ -300,7 +300,7 @@ fn is_kept_while_waiting(
     invariant pool.blocks.has(released(tenant, latest, released_at, is_confirmed: false))
       or pool.blocks.has(released(tenant, latest, released_at, is_confirmed: true))
 
-    match make(edit pool, request) {
+    match carry_out(edit pool, request) {
       :leased(ranges) => if includes(ranges, id) and release.range.has(id) { return false }
       :numbered(next) => if request.action == :withdraw(tenant, latest) { latest = next }
       :nothing => {}
@@ -311,8 +311,8 @@ fn is_kept_while_waiting(
 }
 
 spec fn released(tenant: Tenant, release: Release, at: Moment, is_confirmed: Bool) -> Block {
-  held = Quarantine { tenant, released_at: at, is_confirmed, number: release.number }
-  Block { range: release.range, status: :quarantined(held) }
+  quarantine = Quarantine { tenant, released_at: at, is_confirmed, number: release.number }
+  Block { range: release.range, status: :quarantined(quarantine) }
 }
 
 // The tenant's lease begins at `first`, and has this ID.
@@ -332,21 +332,21 @@ fn gives_up(action: Action, tenant: Tenant, first: Id, id: Id) -> Bool {
     or (action is :resize(named, count) and named == tenant and id >= first + count)
 }
 
-// Makes a request, and returns true if it gave this ID to a tenant.
+// Carries out a request, and returns true if it gave this ID to a tenant.
 fn gives_out(edit pool: Pool, request: Request, id: Id) -> Bool {
   claim if result {
     pools.is_free(old pool, Range { first: id, last: id }, request.at)
   }
 
-  make(edit pool, request) is :leased(ranges) and includes(ranges, id)
+  carry_out(edit pool, request) is :leased(ranges) and includes(ranges, id)
 }
 
 fn includes(ranges: [Range], id: Id) -> Bool { ranges.any(range => range.has(id)) }
 
 type Given = leased(List<Range>) | numbered(Release) | nothing
 
-// Makes a request, which may be refused, and returns what the pool gave out.
-fn make(edit pool: Pool, request: Request) -> Given {
+// Carries out a request, which may be refused, and returns what the pool gave out.
+fn carry_out(edit pool: Pool, request: Request) -> Given {
   claim if result is :leased(ranges) {
     every range in ranges { pools.is_free(old pool, range, request.at) }
   }
@@ -383,9 +383,9 @@ fn make(edit pool: Pool, request: Request) -> Given {
       :confirm(tenant, release) => pool.confirm(tenant, release)
       :withdraw(tenant, release) => return :numbered(pool.withdraw(tenant, release, request.at))
       :import(entries) => {
-        held = pool.leases()
+        leased_before = pool.leases()
         _ = pool.import_entries(entries, request.at)
-        return :leased(pool.missing_from(held).map(lease => lease.range))
+        return :leased(pool.missing_from(leased_before).map(lease => lease.range))
       }
     }
   } catch _ {}

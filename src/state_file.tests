@@ -32,7 +32,7 @@ fn allocate_each(requests: [(pools.Tenant, ids.Count)]) {
 
 test "the saved format is read" {
   pool = decode(sample)
-  held = pools.Quarantine {
+  quarantine = pools.Quarantine {
     tenant: "db",
     released_at: Moment.epoch() + 1s + 2us,
     is_confirmed: false,
@@ -43,14 +43,14 @@ test "the saved format is read" {
   expect pool.blocks == [
     Block { range: span(90, 109), status: :reserved },
     Block { range: span(110, 119), status: :leased("web") },
-    Block { range: span(120, 129), status: :quarantined(held) },
+    Block { range: span(120, 129), status: :quarantined(quarantine) },
   ]
 }
 
 test "the saved format has the release numbers" {
   pool =
     decode(sample.replace("false", `false, "number": 7`).replace("3600", `3600, "next_number": 9`))
-  expect pool.blocks[2].status is :quarantined(held) and held.number == 7
+  expect pool.blocks[2].status is :quarantined(quarantine) and quarantine.number == 7
   expect pool.next_number == 9
 }
 

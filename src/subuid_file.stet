@@ -50,6 +50,8 @@ fn parse(contents: [u8]) -> List<Line> fails BadFile {
   parts = contents.split('\n').list()
   var lines = List<Line>()
   for at, text in parts {
+    // The final newline is tested here, and not before the loop, so that an earlier bad line is
+    // named first. If it's there, the last part is empty.
     if at == parts.size - 1 and not text.is_empty() { fail :cut_short(at + 1) }
     if text.is_empty() or text.starts_with("#") { continue }
     entry = parse_entry(text) else fail :malformed(at + 1)
