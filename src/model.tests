@@ -1,11 +1,11 @@
 // A slow model of the spec, which keeps a separate record for every ID. A Pool and its listing are
-// compared with it here, and the command in main.tests.
+// compared with it here, and the command in end_to_end/against_model.tests.
 
 import ./helpers { as_lines, span }
 import ./ids { Range }
 import ./listing
 import ./pools {
-  Block, Entry, Finding, Imported, Pool, Quarantine, Refusal, ReleaseNumber, Room, Verdict,
+  Block, Entry, Finding, Imported, Pool, Quarantine, Refusal, Release, ReleaseNumber, Room, Verdict,
 }
 
 // The pool is 2-13, so that reservations can reach outside it on both sides.
@@ -16,15 +16,17 @@ const wait_hours = 2
 pub type SmallId = Int where 0 <= it <= 15
 pub type SmallCount = Int where 1 <= it <= 13
 pub type Hours = Int where -1 <= it <= 3  // The clock may be set back.
-pub type SmallNumber = Int where 0 <= it <= 4
+pub type SmallReleaseNumber = Int where 0 <= it <= 4
 pub type Offset = Int where -1 <= it <= 1
 pub type Name = web | db | mail
 
-// A line of a subuid file, as a name, a first ID and how many IDs follow it.
-pub type Line = (Name, SmallId, SmallNumber)
+// An entry of a subuid file that's drawn from few enough values to meet the others.
+pub data SmallEntry { name: Name, first: SmallId, size: EntrySize }
 
-pub fn entry_for(line: Line) -> Entry {
-  Entry { tenant: line.0.name, range: span(line.1, min(line.1 + line.2, 15)) }
+type EntrySize = Int where 1 <= it <= 5
+
+pub fn entry_for(small: SmallEntry) -> Entry {
+  Entry { tenant: small.name.name, range: span(small.first, min(small.first + small.size - 1, 15)) }
 }
 
 pub type Step =
@@ -32,9 +34,9 @@ pub type Step =
   | allocate(Name, SmallCount)
   | resize(Name, SmallCount)
   | release(Name)
-  | confirm(Name, SmallId, SmallNumber)
-  | withdraw(Name, SmallId, SmallNumber)
-  | import(List<Line>)
+  | confirm(Name, SmallId, SmallReleaseNumber)
+  | withdraw(Name, SmallId, SmallReleaseNumber)
+  | import(List<SmallEntry>)
   | wait(Hours)
 
 pub type Request =
@@ -54,13 +56,13 @@ pub type Answer =
   | imported(Imported)
   | refused(Refusal)
 
-// `lease` is the whole range that the ID was released in.
-data Release { name: Name, lease: Range, at: Moment, is_confirmed: Bool, number: ReleaseNumber }
-type Use = free | reserved | held(Name) | released(Release)
+// What the model remembers of a released ID. `lease` is the whole range that it was released in.
+data ReleasedId { name: Name, lease: Range, at: Moment, is_confirmed: Bool, number: ReleaseNumber }
+type IdState = free | reserved | held(Name) | released(ReleasedId)
 
 pub type Model {
   pub readonly now: Moment,
-  ids: List<Use> = List.filled(16, Use.free),
+  ids: List<IdState> = List.filled(16, IdState.free),
   reservations: List<Range> = [],  // as they were given
   numbers_given: Size = 0,
 }
@@ -76,8 +78,8 @@ fn Model.is_free(self, id: Int) -> Bool {
 }
 
 fn Model.held_by(self, name: Name) -> Range? {
-  held = ids_in(span(0, 15)).filter(id => @ids[id] == :held(name))
-  span(try held.first(), try held.last())
+  own_ids = ids_in(span(0, 15)).filter(id => @ids[id] == :held(name))
+  span(try own_ids.first(), try own_ids.last())
 }
 
 fn ids_in(range: Range) -> List<Int> {
@@ -104,9 +106,9 @@ pub fn Model.begin(edit self, step: Step) -> List<Request> {
       @guesses(name, id, number).map(((a, b, c)) => Request.confirm(a, b, c))
     :withdraw(name, id, number) =>
       @guesses(name, id, number).map(((a, b, c)) => Request.withdraw(a, b, c))
-    :import(lines) => {
-      // Random lines nearly always conflict, so they're tried again without the ones that do.
-      entries = lines.map(entry_for)
+    :import(drawn) => {
+      // Random entries nearly always conflict, so they're tried again without the ones that do.
+      entries = drawn.map(entry_for)
       conflicts = @verdicts(entries).filter(is_conflict).map(finding => finding.entry)
       [:import(entries), :import(entries.filter(entry => not conflicts.has(entry)))]
     }
@@ -122,7 +124,7 @@ fn Model.guesses(
   self,
   name: Name,
   id: SmallId,
-  number: SmallNumber,
+  number: SmallReleaseNumber,
 ) -> List<(Name, Range, ReleaseNumber)> {
   :released(release) = @ids[id] else return [(name, span(id, id), number)]
   [
@@ -142,7 +144,7 @@ pub fn Model.answer(edit self, request: Request) -> Answer {
       lease = @held_by(name) else return :refused(:holds_nothing)
       @numbers_given += 1
       number = @numbers_given
-      @mark(lease, :released(Release { name, lease, at: @now, is_confirmed: false, number }))
+      @mark(lease, :released(ReleasedId { name, lease, at: @now, is_confirmed: false, number }))
       :numbered(lease, number)
     }
     :confirm(name, range, number) | :withdraw(name, range, number) => {
@@ -150,16 +152,16 @@ pub fn Model.answer(edit self, request: Request) -> Answer {
       if release.name != name or release.lease != range { return :refused(:not_in_quarantine) }
       if release.number != number { return :refused(:wrong_number) }
       if request is :withdraw(_, _, _) { return @withdraw(release) }
-      @mark(range, :released(Release { ..release, is_confirmed: true }))
+      @mark(range, :released(ReleasedId { ..release, is_confirmed: true }))
       :done
     }
   }
 }
 
-fn Model.withdraw(edit self, release: Release) -> Answer {
+fn Model.withdraw(edit self, release: ReleasedId) -> Answer {
   if @is_free(release.lease.first) { return :refused(:not_in_quarantine) }
   @numbers_given += 1
-  @mark(release.lease, :released(Release {
+  @mark(release.lease, :released(ReleasedId {
     ..release,
     is_confirmed: false,
     number: @numbers_given,
@@ -198,7 +200,7 @@ fn Model.resize(edit self, name: Name, count: Int) -> Answer {
     lease = span(last + 1, held.last)
     @numbers_given += 1
     number = @numbers_given
-    @mark(lease, :released(Release { name, lease, at: @now, is_confirmed: false, number }))
+    @mark(lease, :released(ReleasedId { name, lease, at: @now, is_confirmed: false, number }))
     return :shrunk(span(held.first, last), lease, number)
   }
 
@@ -317,8 +319,8 @@ fn name_of(entry: Entry) -> Name {
   Name.from_name(entry.tenant) else panic("the model's entries only use its names")
 }
 
-fn Model.mark(edit self, range: Range, use: Use) {
-  for id in ids_in(range) { @ids[id] = use }
+fn Model.mark(edit self, range: Range, state: IdState) {
+  for id in ids_in(range) { @ids[id] = state }
 }
 
 // Until this happens, an ended quarantine can be confirmed again, or resumed by an earlier clock.
@@ -334,7 +336,7 @@ fn Model.tenant_block(self, id: Int) -> Block? {
   match @ids[id] {
     :free | :reserved => none
     :held(name) => Block { range: try @held_by(name), status: :leased(name.name) }
-    :released(Release { name, lease, at, is_confirmed, number }) => Block {
+    :released(ReleasedId { name, lease, at, is_confirmed, number }) => Block {
       range: lease,
       status: :quarantined(Quarantine { tenant: name.name, released_at: at, is_confirmed, number }),
     }
@@ -388,9 +390,9 @@ fn ask(edit pool: Pool, request: Request, now: Moment) -> Answer {
       }
       :import(entries) => return :imported(pool.import_entries(entries, now))
       :release(name) => return numbered(pool.release(name.name, now))
-      :confirm(name, range, number) => pool.confirm(name.name, pools.Release { range, number })
+      :confirm(name, range, number) => pool.confirm(name.name, Release { range, number })
       :withdraw(name, range, number) =>
-        return numbered(pool.withdraw(name.name, pools.Release { range, number }, now))
+        return numbered(pool.withdraw(name.name, Release { range, number }, now))
     }
   } catch refusal {
     return :refused(refusal)
@@ -399,7 +401,7 @@ fn ask(edit pool: Pool, request: Request, now: Moment) -> Answer {
   :done
 }
 
-fn numbered(release: pools.Release) -> Answer { :numbered(release.range, release.number) }
+fn numbered(release: Release) -> Answer { :numbered(release.range, release.number) }
 
 // Random steps seldom get as far as the end of a quarantine, so they may begin with some of these.
 pub const opening: List<Step> = [
@@ -416,11 +418,11 @@ type OpeningSize = Int where 0 <= it <= 6
 test "a pool agrees with a record of every ID" (
   opening_size: OpeningSize,
   steps: List<Step>,
-  lines: List<Line>,
+  drawn: List<SmallEntry>,
 ) {
   var pool = Pool.new(span(pool_first, pool_last), wait_hours * 1h)
   var model = Model.new(Moment.epoch())
-  entries = lines.map(entry_for)
+  entries = drawn.map(entry_for)
   for step in opening[..opening_size] + steps {
     for request in model.begin(step) {
       expect ask(edit pool, request, model.now) == model.answer(request)

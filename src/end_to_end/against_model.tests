@@ -7,7 +7,7 @@ import ../model { Answer, Model, Offset, Request, Step }
 import ../pools { Refusal }
 
 // What a step passes as --expect or --subuid, if its command has that option.
-data Conditions { offsets: (Offset, Offset)?, lines: List<model.Line>? }
+data Conditions { offsets: (Offset, Offset)?, listed: List<model.SmallEntry>? }
 
 type Steps = List<(Step, Conditions)> where it.size <= 12
 
@@ -15,7 +15,7 @@ test "the command agrees with a record of every ID" (steps: Steps) with scenario
   with_machine(() => {
     expect subids("init 2-13 --wait 2h") == printed("")
     var expected = Model.new(host_time())
-    opening = model.opening.map(step => (step, Conditions { offsets: none, lines: none }))
+    opening = model.opening.map(step => (step, Conditions { offsets: none, listed: none }))
     for (step, given) in opening + steps {
       if step is :wait(hours) { scenarios.move_clock(hours * 1h) }
       for request in expected.begin(step) {
@@ -47,8 +47,8 @@ fn prepare_option(expected: Model, request: Request, given: Conditions) -> (Text
     return ("--expect {range}", held.map(lease => holds_other("{lease}")))
   }
 
-  if request is :confirm(_, _, _) and given.lines is some(lines) {
-    entries = lines.map(model.entry_for)
+  if request is :confirm(_, _, _) and given.listed is some(listed) {
+    entries = listed.map(model.entry_for)
     scenarios.write_file("subuid", as_lines(entries.map(model.subuid_line)))
     refusal = expected.entry_in_the_way(request, entries)
       .map(at => failed(1, "line {at + 1}: {entries[at]} still has IDs in that range"))
