@@ -1,7 +1,9 @@
 #!/bin/sh
-# Runs many copies of the built program at once on one state file, half of them through a link.
+# Runs many copies of the built program at once. Each of the four parts has a state file of its own,
+# and in the first, half of the copies reach it through a symbolic link.
 set -eu
 
+# Part 1: a lease's whole life.
 "$PROGRAM" --state pool.json init 1000-1299 --wait 1h
 ln -s pool.json link.json
 
@@ -50,7 +52,7 @@ seq 31 60 > expected
 cut -d' ' -f2 withdrawn | sort -n | diff expected -
 test "$("$PROGRAM" --state pool.json list | grep -c ' quarantined .* unconfirmed ')" = 30
 
-# Ten imports compete for one range, and each wants one of its own too. Just one gets both.
+# Part 2: ten imports compete for one range, and each wants one of its own too. Just one gets both.
 "$PROGRAM" --state imports.json init 1000-1299 --wait 1h
 for n in $(seq 10); do
   printf 'own%d:%d:10\nshared%d:1000:10\n' "$n" $((1000 + n * 10)) "$n" > "subuid$n"
@@ -61,7 +63,8 @@ wait
 echo 'added=2 present=0 ignored=0' | diff - counts
 "$PROGRAM" --state imports.json check "subuid$(cat won)"
 
-# Ten tenants shrink at once, while each tries to grow and others try to take the IDs given up.
+# Part 3: ten tenants shrink at once, while each tries to grow and others try to take the IDs that
+# are given up.
 "$PROGRAM" --state resizes.json init 1000-1099 --wait 0s
 for n in $(seq 0 9); do "$PROGRAM" --state resizes.json allocate "tenant$n" 10 > lease; done
 for n in $(seq 0 9); do
@@ -78,7 +81,7 @@ sort shrunk | diff expected -
 seq 10 > expected
 "$PROGRAM" --state resizes.json list | sed -n 's/.* release=//p' | sort -n | diff expected -
 
-# Ten resizes and ten releases all expect the same range. Just one finds it.
+# Part 4: ten resizes and ten releases all expect the same range. Just one finds it.
 "$PROGRAM" --state expects.json init 1000-1099 --wait 1h
 "$PROGRAM" --state expects.json allocate web 20 > lease
 for n in $(seq 10); do

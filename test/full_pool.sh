@@ -1,36 +1,36 @@
 #!/bin/sh
 # Runs each command on the whole ID space, filled with the usual ranges of 65,536 IDs.
 set -eu
+. "$(dirname "$0")/helpers.sh"
 
 # Each command needs about a tenth of a second, unless its work grows faster than the pool. This
 # limits CPU time, so a busy machine passes too.
 ulimit -t 3
 
-subids() { "$PROGRAM" --state pool.json "$@"; }
-
-expect_equal() {
-  [ "$1" = "$2" ] || { echo "expected '$2', but got '$1'"; exit 1; }
+# Writes a pool of every ID, in which the host has the first range, and each of this many tenants
+# has one of the next. Their blocks get this status, with TENANT standing for the name. The file has
+# no release numbers, as if it were from before those were added, so each quarantine has number 0
+# and the next release gets 1.
+write_pool() {
+  awk -v tenants="$1" -v status="$2" 'BEGIN {
+    split(status, around, "TENANT")
+    printf "{\"bounds\":\"0-4294967294\",\"waiting_seconds\":0,"
+    printf "\"blocks\":[{\"range\":\"0-65535\",\"status\":\"reserved\"}"
+    for (n = 1; n <= tenants; n++) {
+      printf ",{\"range\":\"%.0f-%.0f\",", n * 65536, n * 65536 + 65535
+      printf "\"status\":{%stenant%d%s}}", around[1], n, around[2]
+    }
+    print "]}"
+  }' > pool.json
 }
 
-expect_exit() {
-  expected_code=$1
-  shift
-  code=0
-  subids "$@" 2> errors || code=$?
-  expect_equal "$code" "$expected_code"
-}
+# Only the last range is free, and it's one ID short.
+write_pool 65534 '"leased":"TENANT"'
 
-# The host has the first range, and the last is free, though one ID short.
-awk 'BEGIN {
-  printf "{\"bounds\":\"0-4294967294\",\"waiting_seconds\":0,"
-  printf "\"blocks\":[{\"range\":\"0-65535\",\"status\":\"reserved\"}"
-  for (n = 1; n < 65535; n++) {
-    printf ",{\"range\":\"%.0f-%.0f\",", n * 65536, n * 65536 + 65535
-    printf "\"status\":{\"leased\":\"tenant%d\"}}", n
-  }
-  print "]}"
-}' > pool.json
-
+subids export > subuid
+expect_equal "$(grep -c '^tenant' subuid)" 65534
+expect_exit 0 check subuid
+expect_equal "$(subids import subuid)" 'added=0 present=65534 ignored=0'
 expect_exit 3 allocate web 65536
 expect_equal "$(subids release tenant65534)" "4294836224-4294901759 1"
 expect_exit 4 allocate web 131071
@@ -47,7 +47,8 @@ expect_equal "$(subids resize web 1 --expect 4294836224-4294967293)" web:4294836
 expect_exit 1 release web --expect 4294836224-4294967293
 expect_equal "$(subids release web --expect 4294836224-4294836224)" "4294836224-4294836224 4"
 
-# Makes one of each change to a pool whose highest IDs are free.
+# Makes each change but an import, which large_subuid.sh covers, to a pool whose highest IDs are
+# free. Then expects this word on this many lines of the listing.
 change_and_list() {
   expect_exit 3 allocate web 4294967295
   subids reserve 4294967294-4294967294
@@ -61,16 +62,8 @@ change_and_list() {
 
 # The same goes for a pool that's full of quarantines, whether they've ended or not.
 for is_confirmed in false true; do
-  awk -v is_confirmed=$is_confirmed 'BEGIN {
-    printf "{\"bounds\":\"0-4294967294\",\"waiting_seconds\":0,"
-    printf "\"blocks\":[{\"range\":\"0-65535\",\"status\":\"reserved\"}"
-    for (n = 1; n < 65534; n++) {
-      printf ",{\"range\":\"%.0f-%.0f\",", n * 65536, n * 65536 + 65535
-      printf "\"status\":{\"quarantined\":{\"tenant\":\"tenant%d\",", n
-      printf "\"released_at\":\"2020-01-01T00:00:00Z\",\"is_confirmed\":%s}}}", is_confirmed
-    }
-    print "]}"
-  }' > pool.json
+  fields='"tenant":"TENANT","released_at":"2020-01-01T00:00:00Z","is_confirmed":'$is_confirmed
+  write_pool 65533 "\"quarantined\":{$fields}"
   change_and_list quarantined "$(if $is_confirmed; then echo 0; else echo 65533; fi)"
 done
 

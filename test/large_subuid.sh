@@ -2,19 +2,11 @@
 # Runs import, check, export and confirm with subuid files of 65,000 entries, on an empty pool and
 # full ones.
 set -eu
+. "$(dirname "$0")/helpers.sh"
 
 # Each command needs a few tenths of a second, unless its work grows faster than its input. This
 # limits CPU time, so a busy machine passes too.
 ulimit -t 3
-
-# Runs a command, leaves what it printed in `out`, and stops unless it exits with this code.
-expect_exit() {
-  expected_code=$1
-  shift
-  code=0
-  "$PROGRAM" --state pool.json "$@" > out 2> errors || code=$?
-  [ $code = "$expected_code" ] || { echo "$1 exited with $code: $(cat errors)"; exit 1; }
-}
 
 expect_import() {
   expect_exit 0 import "$1"
@@ -63,7 +55,8 @@ expect_conflicts renamed leased
 entries '"t" n' n 1 > low
 expect_conflicts low second
 
-# And now of quarantines.
+# And now of quarantines. They're written with no release numbers, as in a file from before those
+# were added, so each has number 0, which is what a confirmation has to name.
 quarantine='"quarantined":{"tenant":\1,"released_at":"2020-01-01T00:00:00Z","is_confirmed":false}'
 sed -i "s/\"leased\": *\(\"[^\"]*\"\)/$quarantine/" pool.json
 expect_conflicts mixed quarantined

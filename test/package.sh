@@ -38,7 +38,8 @@ test "a caller can store a pool its own way, and read it" {
   var restored = Pool.restore(stored.bounds, pool.waiting_period, stored.blocks, stored.next_number)
     else panic("unsound")
   quarantine = Quarantine { tenant: "web", released_at: now, is_confirmed: false, number: 1 }
-  expect restored.blocks_in_force(now)[0] == Block { range: web, status: Status.quarantined(quarantine) }
+  block = Block { range: web, status: Status.quarantined(quarantine) }
+  expect restored.blocks_in_force(now)[0] == block
   expect restored.range_of("db") == db
   expect restored.free_ranges(now) == [Range { first: 120, last: 199 }]
   expect restored.release("web", now) fails Refusal.holds_nothing
