@@ -33,7 +33,7 @@ None.
 - Quarantine applies to the tenant that released the range too, since a new container may have an old one's name.
 - A confirmation can't come before the release, but may come before the wait is over. Repeating it is harmless, but is refused once the quarantine has ended and anything has been allocated, reserved, imported or grown since. An import that adds nothing doesn't count.
 - With `confirm --subuid`, a wrong tenant, range or number is reported ahead of a line that's in the way. A repeated confirmation is checked too, and refusing it doesn't withdraw the first.
-- A withdrawal that's repeated is refused, since the first one changed the number.
+- A withdrawal works on an unconfirmed quarantine too. Repeating one is refused, since the first changed the number.
 
 ### Files
 - A state file whose next release number isn't above all of its quarantines' is damaged.
