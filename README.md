@@ -135,7 +135,7 @@ An entry is a line `NAME:FIRST:COUNT`, whose COUNT is at least 1. Its numbers ar
 
 ## Arguments and exit codes
 
-Put `--` before a name that may begin with `-`, as in `release -- -h`. Otherwise `-h` or `--help` after a command's name prints its usage on standard error and exits with 2. So that a slip isn't missed, giving any option but `--reserve` twice also exits with 2.
+Put `--` before a name that may begin with `-`, as in `release -- -h`. Otherwise `-h` or `--help` after a command's name prints its usage on standard error and exits with 2. So that a slip isn't missed, giving a second value to any option but `--reserve` also exits with 2.
 
 | Exit code | Meaning |
 |-|-|
@@ -205,7 +205,7 @@ subids.stet lists the library's types, and src/pools.stet and src/entries.stet d
 - It's read once, before the command waits for its turn at the state file, so a line that's added after that isn't seen. A file that's cut between two lines can't be noticed either.
 - Don't replace it with what `export` prints, which leaves out the ignored entries.
 - A released tenant's line that's left in it is `new` once the quarantine has ended, so an import would lease it again.
-- A name that begins with `#` would be a comment there, so `allocate` refuses one. A tenant that already has such a name works with the other commands, but is always `missing`, which keeps `check` at exit 7.
+- A name that begins with `#` would be a comment there, so the `allocate` command refuses one. The library and the other commands accept such a name, but its lease is always `missing`, which keeps `check` at exit 7.
 
 **Sizes and speed**
 
@@ -238,13 +238,13 @@ These hold once the arguments have been parsed.
 
 - `init` saves just the bounds, period and reservations that it was given, and never a pool in which ID 0 is free.
 - Any other change reads the pool, then reads the clock, and saves just what the library makes of the request. It prints no result, and doesn't exit with 0, until the save has succeeded. `list`, `check`, `export` and a refused command save nothing.
-- A saved pool reads back the same. A state file that's missing, can't be parsed or holds a pool that breaks the first rule above is refused, and one with a second hard link isn't changed.
+- A saved pool reads back the same. A state file is refused if it's missing, can't be parsed, or has a lease or quarantine that leaves the pool or overlaps another range. Before a change is saved, the file is checked to have no second hard link.
 - `list`, `check`, `export`, a refusal and an `init` that finds a file all sync its folder before they report on it, in case a killed command didn't.
 - `allocate`, `resize`, `release` and `withdraw` print the range, and any number, that's in the saved pool. `import` prints the library's counts, or names a line that has the conflicting entry.
-- Exit 1, 3 or 4 means that the library refused the request, that `--expect` or `--subuid` stopped it, or that `export` named a tenant with no range. 3, 4, 6 and 7 are as in the table, and 2 means that the subuid file was refused before any change began.
+- Exit 1, 3 or 4 means that the library refused the request, that `--expect` or `--subuid` stopped it, or that `export` named a tenant with no range. Exits 3, 4, 6 and 7 mean what the table says, and exit 2 means that the subuid file was refused before any change began.
 - A subuid file is only read, and none of its entries is dropped. It's refused if a line isn't an entry, a comment or empty, or if it ends in the middle of a line.
 - `confirm --subuid` saves nothing if an entry that it read has an ID in its range. The option refuses only a confirmation that the library accepted, and names the first such entry.
-- With `--expect`, the pool is changed only if the tenant held exactly that range. The option never refuses that range or a prompt retry, and its refusal names the range that's held.
+- With `--expect`, the pool is changed only if the tenant held exactly that range. The option never refuses that range or a resize's prompt retry, and its refusal names the range that's held.
 - `check` finds no difference if every lease is in the file and an import would succeed and add nothing, and only then.
 - `list` has a line for each reservation, lease, unfinished quarantine and free range, lowest first. The free ranges are exactly what could be allocated, and no ID of the pool is left out.
 
@@ -254,11 +254,15 @@ No index or sum in the library or the command can go out of range. The proofs tr
 
 `stet test --scripts` tests the rest. Among other things, it runs generated requests through the library and the command, and compares every answer with a model that tracks each ID.
 
-- **That a valid command succeeds.** One that could never read its file, and always exited with 5, would satisfy the proofs.
-- **Most of the printed words.** That covers messages, the lines from `export`, which lines `check` prints, and what a line of `list` says, such as its status or release number.
-- **How arguments are parsed.** That covers valid names, counts and numbers, repeated options, help flags, and the exit code of an `init` that would leave ID 0 free.
-- **Reading a name and a range from a line of a subuid file,** and that a message names the first bad line, or a repeated conflict's first line.
-- **Crashes.** On a simulated disk, a kill, a power loss or a failing disk leaves the old state or the new one, and what's reported after a kill survives a power loss.
-- **Commands that run at once.** They lose nothing, and time spent waiting for another doesn't count toward a quarantine.
-- **A few corners.** A state file from before releases were numbered opens with the right numbers, a repeated reservation is kept once, and `resize --expect` exits with 1 for a lease that has COUNT IDs but doesn't begin at FIRST.
-- **Speed** on a full pool and with 65,000 entries, and that the examples on this page run as shown.
+The proofs don't say that a command succeeds. One that could never read its file, and always exited with 5, would satisfy them. So that is only tested, and so is each of these:
+
+- The printed words are right. That covers messages, the lines from `export`, which lines `check` prints, and what a line of `list` says, such as its status or release number.
+- Arguments are parsed as this page says. Names, IDs, counts and release numbers are checked as they're read. A repeated option, a help flag after a command's name and an `init` that would leave ID 0 free all exit with 2.
+- The right name and range are read from each line of a subuid file. A message names the first bad line, or a repeated conflict's first line.
+- On a simulated disk, a kill, a power loss or a disk failure leaves the old state or the new one, and what's reported after a kill survives a power loss.
+- Commands that run at once lose nothing, and time spent waiting for another doesn't count toward a quarantine.
+- A state file from before releases were numbered opens with the right numbers.
+- A repeated reservation is kept once.
+- `resize --expect` exits with 1 for a lease that has COUNT IDs but doesn't begin at FIRST.
+- Every command is quick on a full pool, and with a subuid file of 65,000 entries.
+- The examples on this page run as shown.
