@@ -155,6 +155,7 @@ pub fn Pool.import_entries(edit self, entries: [Entry], now: Moment) -> Imported
       is_all_off_limits(self, entry.range)
     }
   } by {
+    // The verdict says this of the old pool, and the step above carries it over to the new one.
     prove is_all_off_limits(old self, entry.range)
   }
 
